@@ -3,9 +3,11 @@
 pub module
 
 import ./plate
+import ./selection
 
 pub type Format = plate.Format
 pub type Row = plate.Row
 pub type Column = plate.Column
 pub type Well = plate.Well
 pub type NoSuchWell = plate.NoSuchWell
+pub type Selection = selection.Selection
