@@ -3,6 +3,7 @@
 pub module
 
 import ./plate
+import ./protocol
 import ./selection
 
 pub type Format = plate.Format
@@ -11,3 +12,8 @@ pub type Column = plate.Column
 pub type Well = plate.Well
 pub type NoSuchWell = plate.NoSuchWell
 pub type Selection = selection.Selection
+pub type Nanometers = protocol.Nanometers
+pub type Gain = protocol.Gain
+pub type Measurement = protocol.Measurement
+pub type Value = protocol.Value
+pub type Reading = protocol.Reading

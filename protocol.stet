@@ -1,0 +1,99 @@
+// Writes the driver's commands and parses the reader's lines, as PROTOCOL.md describes them.
+
+must only panic explicitly
+
+import crc
+import ./plate { Format, Well }
+
+// Each model of reader has its own ranges, and refuses a setting that's outside them.
+pub type Nanometers = Int where it > 0
+pub type Gain = Int where it >= 0
+
+pub type Measurement =
+  | absorbance(wavelength: Nanometers)
+  | fluorescence(excitation: Nanometers, emission: Nanometers, gain: Gain)
+
+// An optical density for absorbance, or relative fluorescence units.
+pub type Value = Decimal(4)
+
+pub type Reading = value(Value) | over_range
+
+pub type Command =
+  | hello
+  | load(Format)
+  | mode(Measurement)
+  | read(List<Well>)
+  | resend(List<Well>)
+  | eject
+  | abort
+
+pub type Line =
+  | accepted(verb: Text)
+  | refused(verb: Text, code: Text)
+  | well(Well, Reading)
+  | end(checksum: u32)
+  | fault(code: Text)
+
+pub const max_line_bytes = 256
+
+pub fn Command.verb(self) -> Text {
+  match self {
+    :hello => "HELLO"
+    :load(_) => "LOAD"
+    :mode(_) => "MODE"
+    :read(_) => "READ"
+    :resend(_) => "RESEND"
+    :eject => "EJECT"
+    :abort => "ABORT"
+  }
+}
+
+// Returns the command as it's sent, without a line ending.
+pub fn Command.line(self) -> Text {
+  arguments: Text = match self {
+    :hello => " 1"
+    :load(format) => " {format.well_count()}"
+    :mode(:absorbance(wavelength)) => " ABS {wavelength}"
+    :mode(:fluorescence(excitation, emission, gain)) => " FLUOR {excitation} {emission} {gain}"
+    :read(wells) | :resend(wells) => wells.map(well => " {well}").join("")
+    :eject | :abort => ""
+  }
+
+  @verb() + arguments
+}
+
+// Returns none for a line that's been damaged.
+pub fn parse_line(line: Str) -> Line? {
+  match line.words().list() {
+    ["OK", verb] => :accepted(verb)
+    ["ERR", verb, code] => :refused(verb, code)
+    ["WELL", name, reading] => {
+      // The largest format has every name. Whether this well was asked for is decided later.
+      well = Format.wells_1536.well(name) catch _ { return none }
+      :well(well, try parse_reading(reading))
+    }
+    ["END", digits] if digits.size == 8 => :end(try u32.of(try digits.parse_digits(16)))
+    ["FAULT", code] => :fault(code)
+    else => none
+  }
+}
+
+fn parse_reading(word: Str) -> Reading? {
+  if word == "OVER" { :over_range } else { :value(try Value.read(word)) }
+}
+
+// The lines are written out again from what was parsed, so the checksum vouches for the values
+// that a script gets, and not just for the bytes that arrived.
+pub fn checksum(readings: Map<Well, Reading>) -> u32 {
+  var sum: u32 = 0
+  for well, reading in readings {
+    word: Text = match reading {
+      :value(value) => value.text()
+      :over_range => "OVER"
+    }
+
+    sum = crc.crc32(sum, "WELL {well} {word}\n")
+  }
+
+  sum
+}

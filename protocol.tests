@@ -1,0 +1,49 @@
+const a1 = Well { row: 1, column: 1 }
+const a2 = Well { row: 1, column: 2 }
+const af48 = Well { row: 32, column: 48 }
+
+test Command.line {
+  :hello                  => "HELLO 1"
+  :load(:wells_384)       => "LOAD 384"
+  :mode(:absorbance(450)) => "MODE ABS 450"
+  :mode(:fluorescence(excitation: 485, emission: 528, gain: 60)) => "MODE FLUOR 485 528 60"
+  :read([a1, af48])       => "READ A1 AF48"
+  :resend([a2])           => "RESEND A2"
+  :resend([])             => "RESEND"
+  :eject                  => "EJECT"
+  :abort                  => "ABORT"
+}
+
+test parse_line {
+  "OK LOAD"           => :accepted("LOAD")
+  "ERR LOAD LID_OPEN" => :refused("LOAD", "LID_OPEN")
+  "WELL A1 0.0412"    => :well(a1, :value(0.0412))
+  "WELL A2 -0.0030"   => :well(a2, :value(-0.003))
+  "WELL AF48 OVER"    => :well(af48, :over_range)
+  "END 0a1b2c3d"      => :end(0x0a1b2c3d)
+  "FAULT LID_OPEN"    => :fault("LID_OPEN")
+}
+
+test "a damaged line isn't parsed" {
+  line = each(
+    "",
+    "OK",
+    "WELL A1",
+    "WELL AG1 1.0000",
+    "WELL A1 0.04123",
+    "WELL A1 NaN",
+    "WELL A1 1.0000 2.0000",
+    "WELL A1 99999999999999999999.0000",
+    "END",
+    "END 1b2c3d",
+    "END 0a1b2c3g",
+  )
+  expect parse_line(line) is none
+}
+
+// The expected checksum was worked out with zlib.
+test "the checksum matches the example in PROTOCOL.md" {
+  readings =
+    Map<Well, Reading>.of_pairs([(a1, :value(0.0412)), (a2, :value(1.25)), (af48, :over_range)])
+  expect checksum(readings) == 0xd111f35e
+}
