@@ -1,7 +1,15 @@
 // Drives a plate reader over TCP, for absorbance and fluorescence reads.
+//
+// This module names all that a script uses, and declares the port that leads to the reader.
 
 pub module
 
+must only panic explicitly
+
+import grants
+import net
+import streams
+import tasks
 import ./plate
 import ./protocol
 import ./selection
@@ -17,3 +25,79 @@ pub type Gain = protocol.Gain
 pub type Measurement = protocol.Measurement
 pub type Value = protocol.Value
 pub type Reading = protocol.Reading
+
+// Carries lines to and from a reader. A script provides it with Tcp, and a test with FakeReader.
+//
+// The script makes the call to `dial`, so the package never chooses a host, and its users needn't
+// trust it with their program's rights. The waits have no limit here, since a session sets its own.
+pub port Reader {
+  dial(instrument: grants.Peer) dials instrument within forever
+    -> connected(Link) | unreachable(grants.ConnectError)
+
+  send(link: Link, line: Str) within forever -> sent | closed
+  receive(edit link: Link) within forever -> line(Text) | closed
+  hang_up(link: LinkId)
+}
+
+// One connection to a reader. A provider that has no socket numbers its connections instead.
+pub unique type Link = tcp(Socket) | numbered(Int)
+pub type LinkId = tcp(net.ConnId) | numbered(Int)
+
+pub unique type Socket { connection: net.Conn, lines: streams.LineReader, unread: List<u8> }
+
+pub fn Link.id(self) -> LinkId {
+  match self {
+    :tcp(socket) => :tcp(socket.connection.id())
+    :numbered(number) => :numbered(number)
+  }
+}
+
+// Reaches a real reader.
+pub data Tcp {}
+
+const read_bytes = 4096
+
+pub Tcp is Reader {
+  fn dial(self, instrument: grants.Peer) -> Reader.dial uses network {
+    connection = instrument.connect() catch e { return :unreachable(e) }
+    lines = streams.LineReader.new(protocol.max_line_bytes)
+    :connected(:tcp(Socket { connection, lines, unread: [] }))
+  }
+
+  fn send(self, link: Link, line: Str) -> Reader.send uses network.io, tasks {
+    :tcp(socket) = link else panic("another provider dialed this link")
+
+    // A command moves the plate or fires the lamp, so a caller's retry mustn't think it did
+    // nothing.
+    tasks.mark_side_effect()
+    match Net.write(socket.connection, "{line}\n") {
+      :sent => :sent
+      :closed | :malformed => :closed
+      :timed_out => :timed_out
+      :canceled => :canceled
+    }
+  }
+
+  fn receive(self, edit link: Link) -> Reader.receive uses network.io {
+    if edit link is not :tcp(socket) { panic("another provider dialed this link") }
+    loop {
+      // A line that's too long has been damaged, so it's skipped as if it had been dropped.
+      has_line = socket.lines.next_from_buffer(edit socket.unread, ended: false) catch _ {
+        continue
+      }
+
+      if has_line { return :line(socket.lines.line().utf8_lossy()) }
+      match Net.read(socket.connection, edit socket.unread, read_bytes) {
+        :ok(_) => {}
+        :closed | :malformed => return :closed
+        :timed_out => return :timed_out
+        :canceled => return :canceled
+      }
+    }
+  }
+
+  fn hang_up(self, link: LinkId) uses network.io {
+    :tcp(connection) = link else panic("another provider dialed this link")
+    Net.close(connection)
+  }
+}
