@@ -1,8 +1,11 @@
 // Drives a plate reader over TCP, for absorbance and fluorescence reads.
 //
-// This module names all that a script uses, and declares the port that leads to the reader.
+// This file names the types that a script uses, and declares the port that leads to the reader. The
+// calls that drive the reader are in session.stet.
 
 pub module
+
+part session
 
 must only panic explicitly
 
@@ -10,6 +13,8 @@ import grants
 import net
 import streams
 import tasks
+import ./channel { Channel }
+import ./errors
 import ./plate
 import ./protocol
 import ./selection
@@ -25,6 +30,10 @@ pub type Gain = protocol.Gain
 pub type Measurement = protocol.Measurement
 pub type Value = protocol.Value
 pub type Reading = protocol.Reading
+pub type Error = errors.Error
+
+// There's one place that sends, and its claims say that it waits for each reply.
+claim never uses Reader.send except [Channel.ask]
 
 // Carries lines to and from a reader. A script provides it with Tcp, and a test with FakeReader.
 //

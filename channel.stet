@@ -1,0 +1,74 @@
+// Sends commands one at a time, and waits for each one's reply.
+
+must only panic explicitly
+
+import tasks
+import ./errors { Error }
+import ./platereader { Link, LinkId, Reader }
+import ./protocol { Command, Line }
+
+// Hanging up makes the reader eject its plate, so that happens however a connection is let go.
+unique type Connection { link: Link, id: LinkId } cleanup Reader.hang_up(id)
+
+// A channel that has its connection has no command that awaits a reply.
+pub unique type Channel { connection: Connection?, timeout: Duration }
+
+pub fn Channel.new(take link: Link, timeout: Duration) -> Channel {
+  id = link.id()
+  Channel { connection: Connection { link, id }, timeout }
+}
+
+pub fn Channel.is_open(self) -> Bool { @connection is not none }
+
+// Sends a command, and fails unless the reader accepts it.
+pub fn Channel.ask(edit self, command: Command) fails Error {
+  // It sends one command at most, and none if an earlier one went unanswered.
+  claim Reader.send.calls.size <= 1
+  claim if not (old self).is_open() { Reader.send never called and not @is_open() }
+
+  // The channel stays open only if that command was sent, and then answered.
+  claim before Reader.receive(_) { Reader.send returned :sent }
+  claim if @is_open() {
+    last Reader.receive returned :line(text)
+      and protocol.parse_line(text) is some(line)
+      and answers(line, command)
+  }
+
+  // The connection is only put back after the reply, so every failure before then hangs up.
+  var connection = @connection.take() else fail Error.disconnected
+  match tasks.limit_waits(@timeout, () => Reader.send(connection.link, command.line())) {
+    :sent => {}
+    :closed | :malformed => fail Error.disconnected
+    :timed_out | :canceled => fail interruption()
+  }
+
+  reply = wait_for(edit connection.link, @timeout, line => answers(line, command))
+  @connection = connection
+  if reply is :refused(_, code) { fail errors.from_code(code) }
+}
+
+fn answers(line: Line, command: Command) -> Bool {
+  line is :accepted(verb) | :refused(verb, _) and verb == command.verb()
+}
+
+// Skips lines until one is wanted. They all share the time, so that noise can't keep it waiting.
+fn wait_for(edit link: Link, timeout: Duration, is_wanted: fn(Line) -> Bool) -> Line fails Error {
+  found = tasks.limit_waits(timeout, () => {
+    loop {
+      match Reader.receive(edit link) {
+        :line(text) => if protocol.parse_line(text) is some(line) and is_wanted(line) {
+          return some(line)
+        }
+        :closed | :malformed => fail Error.disconnected
+        :timed_out | :canceled => return none
+      }
+    }
+  })
+
+  found else fail interruption()
+}
+
+// A caller's own deadline looks like any other timeout, and mustn't be blamed on the reader.
+fn interruption() -> Error {
+  if tasks.is_canceled() { :canceled } else { :stalled }
+}
