@@ -17,6 +17,7 @@ import ./channel { Channel }
 import ./errors
 import ./plate
 import ./protocol
+import ./results
 import ./selection
 
 pub type Format = plate.Format
@@ -30,6 +31,7 @@ pub type Gain = protocol.Gain
 pub type Measurement = protocol.Measurement
 pub type Value = protocol.Value
 pub type Reading = protocol.Reading
+pub type Results = results.Results
 pub type Error = errors.Error
 
 // There's one place that sends, and its claims say that it waits for each reply.

@@ -1,0 +1,73 @@
+// The table of a finished read, and how it's gathered from a stream's lines.
+
+must only panic explicitly
+
+import ./plate { Format, NoSuchWell, Well }
+import ./protocol { Line, Reading }
+import ./selection { Selection }
+
+// The readings are in plate order.
+pub type Results { pub readonly format: Format, pub readonly readings: Map<Well, Reading> }
+
+pub Results is Equal
+
+// Returns a well's reading by its name, or none if that well wasn't requested.
+pub fn Results.get(self, name: Str) -> Reading? fails NoSuchWell {
+  @readings.get(@format.well(name))
+}
+
+// Returns the wells that the reader flagged as over range, in plate order.
+pub fn Results.over_range(self) -> List<Well> {
+  claim every well: Well { result.has(well) == (@readings.get(well) is :over_range) }
+
+  @readings.keys().filter(well => @readings.get(well) is :over_range)
+}
+
+// What has arrived so far of one read.
+pub type Received {
+  pub readonly requested: Selection,
+  readings: Map<Well, Reading> = Map(),
+  checksum: u32? = none,
+}
+
+pub fn Received.new(take requested: Selection) -> Received { Received { requested } }
+
+// Returns whether the line is one that's still needed. Only a damaged line can name a well that
+// wasn't requested, or differ from an earlier one, and the checksum shows if the wrong one was
+// kept.
+pub fn Received.needs(self, line: Line) -> Bool {
+  match line {
+    :well(well, _) => @requested.has(well) and not @readings.has(well)
+    :end(_) => @checksum is none
+    :accepted(_) | :refused(_, _) | :fault(_) => false
+  }
+}
+
+// Keeps a line if it's needed.
+pub fn Received.add(edit self, line: Line) {
+  if not @needs(line) { return }
+  if line is :well(well, reading) { @readings[well] = reading }
+  if line is :end(checksum) { @checksum = checksum }
+}
+
+pub fn Received.missing_wells(self) -> List<Well> {
+  @requested.wells().filter(well => not @readings.has(well))
+}
+
+// Returns how many lines have yet to arrive, counting the checksum's.
+pub fn Received.lines_missing(self) -> Int {
+  @requested.size() - @readings.size + if @checksum is none { 1 } else { 0 }
+}
+
+// Returns the table, or none if a line is missing or the checksum doesn't match.
+pub fn Received.results(self) -> Results? {
+  claim if result is some(table) {
+    table.format == @requested.format
+      and every well: Well { table.readings.has(well) == @requested.has(well) }
+  }
+
+  var readings = Map<Well, Reading>()
+  for well in @requested.wells() { readings[well] = try @readings.get(well) }
+  if @checksum != protocol.checksum(readings) { return none }
+  Results { format: @requested.format, readings }
+}
