@@ -20,6 +20,8 @@ pub fn Channel.new(take link: Link, timeout: Duration) -> Channel {
 
 pub fn Channel.is_open(self) -> Bool { @connection is not none }
 
+pub fn Channel.close(edit self) { @connection = none }
+
 // Sends a command, and fails unless the reader accepts it.
 pub fn Channel.ask(edit self, command: Command) fails Error {
   // It sends one command at most, and none if an earlier one went unanswered.
@@ -45,6 +47,12 @@ pub fn Channel.ask(edit self, command: Command) fails Error {
   reply = wait_for(edit connection.link, @timeout, line => answers(line, command))
   @connection = connection
   if reply is :refused(_, code) { fail errors.from_code(code) }
+}
+
+// Waits for a line of a stream, and returns none if none that's wanted comes in time.
+pub fn Channel.listen(edit self, is_wanted: fn(Line) -> Bool) -> Line? fails Error {
+  edit connection = @connection else fail Error.disconnected
+  wait_for(edit connection.link, @timeout, is_wanted) catch :stalled { none }
 }
 
 fn answers(line: Line, command: Command) -> Bool {

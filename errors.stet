@@ -1,6 +1,8 @@
 // The ways in which a session's calls can fail.
 
 import grants
+import ./plate { Format, Well }
+import ./results { Results }
 
 pub type Error =
   // The session is closed after each of these.
@@ -11,9 +13,16 @@ pub type Error =
   // The reader said no.
   | lid_open
   | refused(code: Text)
+  // A read's lines didn't all come through. If no well is missing, the checksum's line is.
+  | incomplete(missing: List<Well>)
+  | bad_checksum
+  // The read worked, but the reader didn't confirm the ejection, so the driver hung up.
+  | not_ejected(Results)
   // The script asked for something out of turn, and nothing was sent.
   | no_plate
   | plate_already_loaded
+  | wrong_format(loaded: Format, selected: Format)
+  | read_in_progress
 
 pub Error is Shown {
   fn text(self) -> Text {
@@ -24,8 +33,17 @@ pub Error is Shown {
       :canceled => "the task was canceled while it waited for the reader"
       :lid_open => "the reader's lid is open"
       :refused(code) => "the reader refused, with the code {code}"
+      :incomplete(missing) => if missing.first() is some(first) {
+        "no line came for {missing.size.with_noun("well", "wells")}, starting with {first}"
+      } else {
+        "the read's checksum never came"
+      }
+      :bad_checksum => "the read's values didn't match its checksum"
+      :not_ejected(_) => "the read finished, but the plate may still be in the reader"
       :no_plate => "no plate is loaded"
       :plate_already_loaded => "a plate is already loaded"
+      :wrong_format(loaded, selected) => "the plate has {loaded.well_count()} wells, but the selection is for {selected.well_count()}"
+      :read_in_progress => "a read has yet to be collected or aborted"
     }
   }
 }

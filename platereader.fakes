@@ -1,6 +1,7 @@
 // A fake reader, for testing scripts without hardware. A test that says `with platereader` gets a
 // new one, and sets it up through the port's name, as in `Reader.open_lid()`.
 
+import crc
 import grants
 import sim
 
@@ -12,18 +13,30 @@ pub shared type FakeReader {
   pub readonly commands: List<Text> = [],
   // The format of the plate that's inside, if there is one.
   pub readonly plate: Format? = none,
+  readings: Map<Well, Reading> = Map(),
   // The reply that each open connection has yet to receive.
   replies: Map<Int, Text> = Map(),
   connections_dialed: Int = 0,
   session: Int? = none,
+  has_mode: Bool = false,
+  run: Run? = none,
   is_lid_open: Bool = false,
   silent_until: MonotonicTime? = none,
 }
+
+// A read that's under way: each well's line, and what's left of the latest stream.
+type Run { lines: Map<Well, Text>, stream: Deque<StreamItem> = Deque() }
+type StreamItem = well(Well) | end
 
 pub fn FakeReader.new() -> FakeReader { FakeReader {} }
 
 // Returns an instrument for a test to dial. The fake answers at any address.
 pub fn fake_instrument() -> grants.Peer { grants.fake_peer() }
+
+// Sets what a well reads. Any other well reads as its row and column, so B7 reads 0.0207.
+pub fn FakeReader.set_reading(edit self, name: Str, reading: Reading) {
+  @readings[well_named(name)] = reading
+}
 
 pub fn FakeReader.open_lid(edit self) { @is_lid_open = true }
 
@@ -61,13 +74,17 @@ pub FakeReader is Reader {
       return :timed_out
     }
 
-    :line(@replies.swap_remove(number_of(link.id())) else return :timed_out)
+    connection = number_of(link.id())
+    if @replies.swap_remove(connection) is some(reply) { return :line(reply) }
+    if @session == connection and @next_stream_line() is some(line) { return :line(line) }
+    :timed_out
   }
 
   fn hang_up(edit self, link: LinkId) {
     if @session == number_of(link) {
       @session = none
-      @plate = none
+      @has_mode = false
+      @eject()
     }
   }
 }
@@ -75,6 +92,10 @@ pub FakeReader is Reader {
 fn number_of(link: LinkId) -> Int {
   :numbered(number) = link else panic("another provider dialed this link")
   number
+}
+
+fn well_named(name: Str) -> Well {
+  Format.wells_1536.well(name) catch e { panic("{e}") }
 }
 
 // Carries out a command, or returns the code that it's refused with.
@@ -94,12 +115,56 @@ fn FakeReader.obey(edit self, connection: Int, words: [Str]) -> Text? {
       if @is_lid_open { return "LID_OPEN" }
       @plate = format
     }
-    ["EJECT"] => {
+    ["MODE", "ABS", _] | ["MODE", "FLUOR", _, _, _] => @has_mode = true
+    ["READ", ..] => return @start_run(words[1..])
+    ["EJECT"] | ["ABORT"] => {
       if @plate is none { return "STATE" }
-      @plate = none
+      @eject()
     }
     else => return "SYNTAX"
   }
 
   none
+}
+
+fn FakeReader.eject(edit self) {
+  @plate = none
+  @run = none
+}
+
+fn FakeReader.start_run(edit self, names: [Str]) -> Text? {
+  format = @plate else return "STATE"
+  if not @has_mode or @run is not none { return "STATE" }
+  if @is_lid_open { return "LID_OPEN" }
+  var run = Run { lines: Map() }
+  for name in names {
+    well = format.well(name) catch _ { return "SYNTAX" }
+    run.lines[well] = match @readings.get(well)
+        else :value(Value.units(well.row * 100 + well.column)) {
+      :value(value) => "WELL {well} {value}"
+      :over_range => "WELL {well} OVER"
+    }
+  }
+
+  run.start_stream(run.lines.keys())
+  @run = run
+  none
+}
+
+fn Run.start_stream(edit self, wells: [Well]) {
+  @stream = Deque()
+  for well in wells { @stream.push_back(:well(well)) }
+  @stream.push_back(:end)
+}
+
+fn Run.line_for(self, item: StreamItem) -> Text {
+  match item {
+    :well(well) => @lines.get(well) else panic("only the read's wells are streamed")
+    :end => "END {crc.crc32(0, @lines.map((_, line) => "{line}\n").join("")).hex(8)}"
+  }
+}
+
+fn FakeReader.next_stream_line(edit self) -> Text? {
+  edit run = try @run
+  run.line_for(try run.stream.pop_front())
 }

@@ -17,7 +17,7 @@ import ./channel { Channel }
 import ./errors
 import ./plate
 import ./protocol
-import ./results
+import ./results { Received }
 import ./selection
 
 pub type Format = plate.Format

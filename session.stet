@@ -3,14 +3,17 @@
 part of platereader
 
 pub data Options {
-  // How long to wait for a reply.
+  // How long to wait for a reply, or for the next line of a read.
   timeout: Duration = 30s,
 }
 
-type Tray = empty | loaded(Format)
+type Tray = empty | loaded(Format) | reading
 
 // Dropping a session hangs up, which makes the reader eject any plate.
-pub unique type Session { channel: Channel, tray: Tray }
+pub unique type Session { link: LinkId, channel: Channel, tray: Tray }
+
+// A read that's under way. It has to be given back to its session's `collect` or `abort`.
+pub unique type Read { link: LinkId, pub readonly wells: Selection } must finish
 
 // Starts a session, as in `Session.open(Reader.dial(instrument))`.
 pub fn Session.open(take dialed: Reader.dial, options: Options = Options {}) -> Session fails Error
@@ -23,7 +26,12 @@ pub fn Session.open(take dialed: Reader.dial, options: Options = Options {}) -> 
     :malformed => fail Error.disconnected
   }
 
-  var session = Session { channel: Channel.new(link, options.timeout), tray: :empty }
+  var session = Session {
+    link: link.id(),
+    channel: Channel.new(link, options.timeout),
+    tray: :empty,
+  }
+
   session.channel.ask(:hello)
   session
 }
@@ -32,18 +40,107 @@ pub fn Session.open(take dialed: Reader.dial, options: Options = Options {}) -> 
 pub fn Session.is_open(self) -> Bool { @channel.is_open() }
 
 pub fn Session.load(edit self, format: Format) fails Error uses Reader, tasks {
-  if not @is_open() { fail Error.disconnected }
-  if @tray is :loaded(_) { fail Error.plate_already_loaded }
+  if @idle_plate() is not none { fail Error.plate_already_loaded }
   @channel.ask(:load(format))
   @tray = :loaded(format)
 }
 
 // Ejects a plate without reading it.
 pub fn Session.eject(edit self) fails Error uses Reader, tasks {
-  if not @is_open() { fail Error.disconnected }
-  if @tray is :empty { fail Error.no_plate }
+  if @idle_plate() is none { fail Error.no_plate }
   @channel.ask(:eject)
   @tray = :empty
 }
 
+// Starts to read some wells of the plate that's loaded. If that's refused, the plate stays in.
+pub fn Session.start(edit self, wells: Selection, measurement: Measurement) -> Read fails Error
+    uses Reader, tasks {
+  claim if succeeds { identical(result.wells, wells) }
+
+  format = @idle_plate() else fail Error.no_plate
+  if wells.format != format {
+    fail Error.wrong_format(loaded: format, selected: wells.format)
+  }
+
+  @channel.ask(:mode(measurement))
+  @channel.ask(:read(wells.wells()))
+  @tray = :reading
+  Read { link: @link, wells }
+}
+
+// Waits for a read's results, and ejects the plate. A read that fails is aborted.
+pub fn Session.collect(edit self, take started: Read) -> Results fails Error uses Reader, tasks {
+  require @owns(started)
+
+  // The table has every well that was requested, and no other.
+  spec requested = (old started).wells
+  claim if succeeds {
+    every well: Well { result.readings.has(well) == requested.has(well) }
+  }
+
+  // However it ends, the reader has agreed to eject the plate, or else the driver has hung up.
+  claim if @is_open() {
+    Channel.ask(command: :eject) returned _ or Channel.ask(command: :abort) returned _
+  }
+
+  Read { wells, .. } = take started
+  table = @gather(wells) catch e {
+    // If the abort fails too, that closes the session. It's `e` that says what went wrong.
+    @end_read(:abort) catch _ {}
+    fail e
+  }
+
+  @end_read(:eject) catch _ { fail Error.not_ejected(table) }
+  table
+}
+
+// Gives up a read, and ejects the plate.
+pub fn Session.abort(edit self, take started: Read) fails Error uses Reader, tasks {
+  require @owns(started)
+  claim if succeeds { Channel.ask(command: :abort) returned _ } else { not @is_open() }
+
+  Read { .. } = take started
+  @end_read(:abort)
+}
+
+// Returns whether this is the session that started a read.
+pub fn Session.owns(self, started: Read) -> Bool { started.link == @link }
+
 pub fn Session.close(take self) uses Reader { _ = take self }
+
+// Returns the format of the plate that's loaded, if any. It fails unless a command may be sent.
+fn Session.idle_plate(self) -> Format? {
+  if not @is_open() { fail Error.disconnected }
+  match @tray {
+    :empty => none
+    :loaded(format) => format
+    :reading => fail Error.read_in_progress
+  }
+}
+
+fn Session.gather(edit self, wells: Selection) -> Results {
+  var received = Received.new(wells)
+  @receive_stream(edit received)
+  if received.lines_missing() > 0 { fail Error.incomplete(received.missing_wells()) }
+  received.results() else fail Error.bad_checksum
+}
+
+// Takes in lines until the stream ends or falls silent, or there are none left to wait for.
+fn Session.receive_stream(edit self, edit received: Received) {
+  while received.lines_missing() > 0 {
+    line = @channel.listen(line => received.needs(line) or line is :end(_) | :fault(_)) else return
+    if line is :fault(code) { fail errors.from_code(code) }
+    received.add(line)
+    if line is :end(_) { return }
+  }
+}
+
+// Ejects the plate, even in a task that's been canceled. If the reader doesn't agree to, hanging up
+// is the only way left.
+fn Session.end_read(edit self, command: protocol.Command) {
+  @tray = :empty
+  as_cleanup(() => @channel.ask(command)) catch e {
+    @channel.close()
+    fail e
+  }
+}

@@ -77,3 +77,137 @@ test "a script's own deadline isn't reported as a stall" {
   Reader.stall()
   expect tasks.limit_waits(1s, () => session.load(:wells_96)) fails :canceled
 }
+
+fn loaded(format: Format = :wells_96, options: Options = Options {}) -> Session {
+  var session = open(options)
+  session.load(format)
+  session
+}
+
+fn block(corner: Str, opposite: Str) -> Selection {
+  var wells = Selection.new(:wells_96)
+  wells.add_block(corner, opposite)
+  wells
+}
+
+fn Session.read_wells(edit self, wells: Selection) -> Results {
+  started = @start(wells, :absorbance(450))
+  @collect(take started)
+}
+
+fn describe(table: Results) -> Text {
+  table.readings
+    .map((well, reading) => match reading {
+      :value(value) => "{well}={value}"
+      :over_range => "{well}=over"
+    })
+    .join(" ")
+}
+
+// What the fake reads in A1 to A3, unless it's told otherwise.
+const a1_to_a3: Str = "A1=0.0101 A2=0.0102 A3=0.0103"
+
+test "a read gives a table, reports the wells that are over range, and ejects the plate" {
+  Reader.set_reading("A2", :over_range)
+  Reader.set_reading("B1", :value(-0.003))
+  var session = loaded()
+  started =
+    session.start(block("A1", "B2"), :fluorescence(excitation: 485, emission: 528, gain: 60))
+  table = session.collect(take started)
+  expect describe(table) == "A1=0.0101 A2=over B1=-0.0030 B2=0.0202"
+  expect table.over_range() == [Well { row: 1, column: 2 }]
+  expect Reader.plate is none
+  expect Reader.commands
+    == ["HELLO 1", "LOAD 96", "MODE FLUOR 485 528 60", "READ A1 A2 B1 B2", "EJECT"]
+}
+
+test "one session reads whole plates of every format" {
+  var session = open()
+  for format in Format.all {
+    session.load(format)
+    table = session.read_wells(Selection.whole_plate(format))
+    expect table.readings.size == format.well_count()
+    expect table.readings.all(
+      (well, reading) => reading == :value(Value.units(well.row * 100 + well.column))
+    )
+  }
+}
+
+test "a read of no wells gives an empty table" {
+  var session = loaded()
+  expect session.read_wells(Selection.new(:wells_96)).readings.is_empty()
+}
+
+test "an abort ejects the plate, and leaves nothing behind for the next read" {
+  var session = loaded()
+  Reader.set_reading("A1", :over_range)
+  aborted = session.start(block("A1", "A3"), :absorbance(600))
+
+  // A real reader's stream runs on until it has seen the abort.
+  Reader.receive.answer_next(:line("WELL A1 OVER"))
+  session.abort(take aborted)
+  expect Reader.plate is none and Reader.commands.last() == "ABORT"
+
+  Reader.set_reading("A1", :value(0.0101))
+  session.load(:wells_96)
+  expect describe(session.read_wells(block("A1", "A3"))) == a1_to_a3
+}
+
+test "a read needs a plate of the selection's format" {
+  var session = open()
+  expect session.read_wells(block("A1", "A3")) fails :no_plate
+  session.load(:wells_384)
+  expect session.read_wells(block("A1", "A3")) fails :wrong_format(:wells_384, :wells_96)
+  expect Reader.commands == ["HELLO 1", "LOAD 384"]
+}
+
+test "nothing else can be done during a read" {
+  var session = loaded()
+  others = block("B1", "B3")
+  started = session.start(block("A1", "A3"), :absorbance(450))
+  expect session.load(:wells_96) fails :read_in_progress
+  expect session.eject() fails :read_in_progress
+  expect session.read_wells(others) fails :read_in_progress
+  expect describe(session.collect(take started)) == a1_to_a3
+}
+
+test "a read that's refused leaves the plate in, to be tried again" {
+  var session = loaded()
+  Reader.open_lid()
+  expect session.read_wells(block("A1", "A3")) fails :lid_open
+  expect Reader.plate == :wells_96
+  Reader.close_lid()
+  expect describe(session.read_wells(block("A1", "A3"))) == a1_to_a3
+}
+
+test "an abort that gets no reply hangs up" {
+  var session = loaded()
+  started = session.start(block("A1", "A3"), :absorbance(450))
+  Reader.stall()
+  expect session.abort(take started) fails :stalled
+  expect not session.is_open() and Reader.plate is none
+}
+
+test "the results aren't lost if the plate won't eject" {
+  var session = loaded()
+  started = session.start(block("A1", "A1"), :absorbance(450))
+  for line in ["WELL A1 0.5000", "END 3500c2c2", "ERR EJECT JAMMED"] {
+    Reader.receive.answer_next(:line(line))
+  }
+
+  _ = session.collect(take started) catch :not_ejected(table) {
+    expect describe(table) == "A1=0.5000" and not session.is_open()
+    return
+  }
+
+  expect false
+}
+
+test "a connection that's lost during a read closes the session" {
+  var session = loaded()
+  started = session.start(block("A1", "A3"), :absorbance(450))
+  Reader.receive.answer_next(:closed)
+  Reader.send.answer_next(:closed)
+  expect session.collect(take started) fails :disconnected
+  expect not session.is_open()
+}
