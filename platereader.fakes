@@ -14,6 +14,9 @@ pub shared type FakeReader {
   // The format of the plate that's inside, if there is one.
   pub readonly plate: Format? = none,
   readings: Map<Well, Reading> = Map(),
+  // How many more times each of these lines is to be dropped, or damaged.
+  drops: Map<StreamItem, Int> = Map(),
+  damage: Map<StreamItem, Int> = Map(),
   // The reply that each open connection has yet to receive.
   replies: Map<Int, Text> = Map(),
   connections_dialed: Int = 0,
@@ -37,6 +40,20 @@ pub fn fake_instrument() -> grants.Peer { grants.fake_peer() }
 pub fn FakeReader.set_reading(edit self, name: Str, reading: Reading) {
   @readings[well_named(name)] = reading
 }
+
+// Drops a well's line the next so many times that it's due.
+pub fn FakeReader.drop_line(edit self, name: Str, times: Size = 1) {
+  @drops[:well(well_named(name))] = times
+}
+
+pub fn FakeReader.drop_checksum(edit self, times: Size = 1) { @drops[:end] = times }
+
+// Sends a wrong value for a well, in a line that looks sound, the next so many times.
+pub fn FakeReader.damage_line(edit self, name: Str, times: Size = 1) {
+  @damage[:well(well_named(name))] = times
+}
+
+pub fn FakeReader.damage_checksum(edit self, times: Size = 1) { @damage[:end] = times }
 
 pub fn FakeReader.open_lid(edit self) { @is_lid_open = true }
 
@@ -117,6 +134,7 @@ fn FakeReader.obey(edit self, connection: Int, words: [Str]) -> Text? {
     }
     ["MODE", "ABS", _] | ["MODE", "FLUOR", _, _, _] => @has_mode = true
     ["READ", ..] => return @start_run(words[1..])
+    ["RESEND", ..] => return @resend(words[1..])
     ["EJECT"] | ["ABORT"] => {
       if @plate is none { return "STATE" }
       @eject()
@@ -151,6 +169,19 @@ fn FakeReader.start_run(edit self, names: [Str]) -> Text? {
   none
 }
 
+fn FakeReader.resend(edit self, names: [Str]) -> Text? {
+  edit run = @run else return "STATE"
+  var wells = List<Well>()
+  for name in names {
+    well = Format.wells_1536.well(name) catch _ { return "SYNTAX" }
+    if not run.lines.has(well) { return "STATE" }
+    wells.push(well)
+  }
+
+  run.start_stream(wells)
+  none
+}
+
 fn Run.start_stream(edit self, wells: [Well]) {
   @stream = Deque()
   for well in wells { @stream.push_back(:well(well)) }
@@ -166,5 +197,23 @@ fn Run.line_for(self, item: StreamItem) -> Text {
 
 fn FakeReader.next_stream_line(edit self) -> Text? {
   edit run = try @run
-  run.line_for(try run.stream.pop_front())
+  loop {
+    item = try run.stream.pop_front()
+    if use_one(edit @drops, item) { continue }
+    line = run.line_for(item)
+    return if use_one(edit @damage, item) { damaged(line) } else { line }
+  }
+}
+
+fn use_one(edit counts: Map<StreamItem, Int>, item: StreamItem) -> Bool {
+  edit count = counts.get(item) else return false
+  if count == 0 { return false }
+  count -= 1
+  true
+}
+
+// Changes a line's last digit, or puts a value in place of its flag.
+fn damaged(line: Str) -> Text {
+  if line.strip_suffix("OVER") is some(start) { return "{start}0.0000" }
+  "{line.first_bytes(line.size - 1)}{if line.ends_with("0") { 1 } else { 0 }}"
 }

@@ -5,12 +5,15 @@ part of platereader
 pub data Options {
   // How long to wait for a reply, or for the next line of a read.
   timeout: Duration = 30s,
+  // How many times in a row to ask for missing lines and get none of them. It's also how many times
+  // to ask for the whole read again if it doesn't match its checksum.
+  retries: Size = 3,
 }
 
 type Tray = empty | loaded(Format) | reading
 
 // Dropping a session hangs up, which makes the reader eject any plate.
-pub unique type Session { link: LinkId, channel: Channel, tray: Tray }
+pub unique type Session { link: LinkId, channel: Channel, retries: Size, tray: Tray }
 
 // A read that's under way. It has to be given back to its session's `collect` or `abort`.
 pub unique type Read { link: LinkId, pub readonly wells: Selection } must finish
@@ -29,6 +32,7 @@ pub fn Session.open(take dialed: Reader.dial, options: Options = Options {}) -> 
   var session = Session {
     link: link.id(),
     channel: Channel.new(link, options.timeout),
+    retries: options.retries,
     tray: :empty,
   }
 
@@ -119,10 +123,28 @@ fn Session.idle_plate(self) -> Format? {
 }
 
 fn Session.gather(edit self, wells: Selection) -> Results {
-  var received = Received.new(wells)
-  @receive_stream(edit received)
-  if received.lines_missing() > 0 { fail Error.incomplete(received.missing_wells()) }
-  received.results() else fail Error.bad_checksum
+  for attempt in 0..=@retries {
+    // A checksum can't say which line was damaged, so they're all asked for again.
+    if attempt > 0 { @channel.ask(:resend(wells.wells())) }
+    var received = Received.new(wells)
+    @receive_stream(edit received)
+    @fill_gaps(edit received)
+    if received.results() is some(table) { return table }
+  }
+
+  fail Error.bad_checksum
+}
+
+// Asks again for the lines that were dropped, for as long as that brings any of them.
+fn Session.fill_gaps(edit self, edit received: Received) {
+  var retries_left = @retries
+  while received.lines_missing() > 0 {
+    if retries_left == 0 { fail Error.incomplete(received.missing_wells()) }
+    missing = received.lines_missing()
+    @channel.ask(:resend(received.missing_wells()))
+    @receive_stream(edit received)
+    retries_left = if received.lines_missing() < missing { @retries } else { retries_left - 1 }
+  }
 }
 
 // Takes in lines until the stream ends or falls silent, or there are none left to wait for.

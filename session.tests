@@ -211,3 +211,65 @@ test "a connection that's lost during a read closes the session" {
   expect session.collect(take started) fails :disconnected
   expect not session.is_open()
 }
+
+fn commands_after_read() -> List<Text> { copy Reader.commands[4..] }
+
+test "only the lines that were dropped are asked for again" {
+  Reader.drop_line("A1")
+  Reader.drop_line("A3", times: 2)
+  var session = loaded()
+  began = Clock.monotonic()
+  expect describe(session.read_wells(block("A1", "A3"))) == a1_to_a3
+  expect commands_after_read() == ["RESEND A1 A3", "RESEND A3", "EJECT"]
+  expect Clock.monotonic() - began < 1s
+}
+
+test "a checksum that was dropped is asked for again" {
+  Reader.drop_checksum()
+  var session = loaded()
+  expect describe(session.read_wells(block("A1", "A3"))) == a1_to_a3
+  expect commands_after_read() == ["RESEND", "EJECT"]
+}
+
+test "asking goes on for as long as it brings lines" {
+  for times, name in ["A1", "A2", "A3"] { Reader.drop_line(name, times + 1) }
+  var session = loaded(options: Options { retries: 1 })
+  expect describe(session.read_wells(block("A1", "A3"))) == a1_to_a3
+}
+
+test "a well that never comes fails the read, which is aborted" {
+  Reader.drop_line("A2", times: 4)
+  var session = loaded()
+  expect session.read_wells(block("A1", "A3")) fails :incomplete([Well { row: 1, column: 2 }])
+  expect commands_after_read() == ["RESEND A2", "RESEND A2", "RESEND A2", "ABORT"]
+  expect session.is_open() and Reader.plate is none
+}
+
+test "values aren't given out without their checksum" {
+  Reader.drop_checksum(times: 4)
+  var session = loaded()
+  expect session.read_wells(block("A1", "A3")) fails :incomplete([])
+}
+
+test "a damaged line has the whole read asked for again" {
+  if each(true, false) { Reader.damage_line("A2") } else { Reader.damage_checksum() }
+  var session = loaded()
+  expect describe(session.read_wells(block("A1", "A3"))) == a1_to_a3
+  expect commands_after_read() == ["RESEND A1 A2 A3", "EJECT"]
+}
+
+test "a line that's always damaged fails the read" {
+  Reader.damage_line("A2", times: 4)
+  var session = loaded()
+  expect session.read_wells(block("A1", "A3")) fails :bad_checksum
+  expect Reader.commands.last() == "ABORT" and Reader.plate is none
+}
+
+test "a whole 1536-well stream that was dropped is recovered" {
+  wells = Selection.whole_plate(:wells_1536)
+  for well in wells.wells() { Reader.drop_line(well.name()) }
+  Reader.drop_checksum()
+  var session = loaded(:wells_1536)
+  table = session.read_wells(wells)
+  expect table.readings.size == 1536 and table.get("AF48") == :value(0.3248)
+}
