@@ -25,11 +25,14 @@ pub shared type FakeReader {
   run: Run? = none,
   is_lid_open: Bool = false,
   silent_until: MonotonicTime? = none,
+  // What's to happen once each of these wells has been streamed.
+  mishaps: Map<Well, Mishap> = Map(),
 }
 
 // A read that's under way: each well's line, and what's left of the latest stream.
-type Run { lines: Map<Well, Text>, stream: Deque<StreamItem> = Deque() }
-type StreamItem = well(Well) | end
+type Run { lines: Map<Well, Text>, stream: Deque<StreamItem> = Deque(), is_spoiled: Bool = false }
+type StreamItem = well(Well) | end | lid_fault
+type Mishap = lid_opens | stalls(Duration)
 
 pub fn FakeReader.new() -> FakeReader { FakeReader {} }
 
@@ -55,13 +58,28 @@ pub fn FakeReader.damage_line(edit self, name: Str, times: Size = 1) {
 
 pub fn FakeReader.damage_checksum(edit self, times: Size = 1) { @damage[:end] = times }
 
-pub fn FakeReader.open_lid(edit self) { @is_lid_open = true }
+// Opens the lid now, which breaks off any read that's under way.
+pub fn FakeReader.open_lid(edit self) {
+  @is_lid_open = true
+  edit run = @run else return
+  run.is_spoiled = true
+  run.stream = Deque()
+  run.stream.push_back(:lid_fault)
+}
+
+// Opens the lid in the middle of a read, just after this well's line.
+pub fn FakeReader.open_lid_after(edit self, name: Str) { @mishaps[well_named(name)] = :lid_opens }
 
 pub fn FakeReader.close_lid(edit self) { @is_lid_open = false }
 
 // Sends nothing for this long, starting now.
 pub fn FakeReader.stall(edit self, duration: Duration = forever) {
   @silent_until = Clock.monotonic() + duration
+}
+
+// Stalls in the middle of a read, just after this well's line.
+pub fn FakeReader.stall_after(edit self, name: Str, duration: Duration = forever) {
+  @mishaps[well_named(name)] = :stalls(duration)
 }
 
 pub FakeReader is Reader {
@@ -86,15 +104,18 @@ pub FakeReader is Reader {
 
   // To the simulator, :timed_out means that there's nothing yet.
   fn receive(edit self, edit link: Link) -> Reader.receive {
-    if @silent_until is some(end) and Clock.monotonic() < end {
-      Sim.delay((end - Clock.monotonic()).ms())
-      return :timed_out
-    }
-
     connection = number_of(link.id())
-    if @replies.swap_remove(connection) is some(reply) { return :line(reply) }
-    if @session == connection and @next_stream_line() is some(line) { return :line(line) }
-    :timed_out
+    loop {
+      if @silent_until is some(end) and Clock.monotonic() < end {
+        Sim.delay((end - Clock.monotonic()).ms())
+        return :timed_out
+      }
+
+      if @replies.swap_remove(connection) is some(reply) { return :line(reply) }
+      if @session != connection { return :timed_out }
+      item = @next_stream_item() else return :timed_out
+      if @stream(item) is some(line) { return :line(line) }
+    }
   }
 
   fn hang_up(edit self, link: LinkId) {
@@ -171,6 +192,7 @@ fn FakeReader.start_run(edit self, names: [Str]) -> Text? {
 
 fn FakeReader.resend(edit self, names: [Str]) -> Text? {
   edit run = @run else return "STATE"
+  if run.is_spoiled { return "LID_OPEN" }
   var wells = List<Well>()
   for name in names {
     well = Format.wells_1536.well(name) catch _ { return "SYNTAX" }
@@ -192,17 +214,27 @@ fn Run.line_for(self, item: StreamItem) -> Text {
   match item {
     :well(well) => @lines.get(well) else panic("only the read's wells are streamed")
     :end => "END {crc.crc32(0, @lines.map((_, line) => "{line}\n").join("")).hex(8)}"
+    :lid_fault => "FAULT LID_OPEN"
   }
 }
 
-fn FakeReader.next_stream_line(edit self) -> Text? {
+fn FakeReader.next_stream_item(edit self) -> StreamItem? {
   edit run = try @run
-  loop {
-    item = try run.stream.pop_front()
-    if use_one(edit @drops, item) { continue }
-    line = run.line_for(item)
-    return if use_one(edit @damage, item) { damaged(line) } else { line }
+  run.stream.pop_front()
+}
+
+// Returns the line that the driver gets for an item, or none if it's dropped.
+fn FakeReader.stream(edit self, item: StreamItem) -> Text? {
+  line = (try @run).line_for(item)
+  if item is :well(well) and @mishaps.swap_remove(well) is some(mishap) {
+    match mishap {
+      :lid_opens => @open_lid()
+      :stalls(duration) => @stall(duration)
+    }
   }
+
+  if use_one(edit @drops, item) { return none }
+  if use_one(edit @damage, item) { damaged(line) } else { line }
 }
 
 fn use_one(edit counts: Map<StreamItem, Int>, item: StreamItem) -> Bool {

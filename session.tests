@@ -273,3 +273,66 @@ test "a whole 1536-well stream that was dropped is recovered" {
   table = session.read_wells(wells)
   expect table.readings.size == 1536 and table.get("AF48") == :value(0.3248)
 }
+
+test "a lid that opens during a read fails it, and the plate is ejected" {
+  Reader.open_lid_after("A2")
+  var session = loaded()
+  expect session.read_wells(block("A1", "A3")) fails :lid_open
+  expect commands_after_read() == ["ABORT"] and Reader.plate is none
+
+  Reader.close_lid()
+  session.load(:wells_96)
+  expect describe(session.read_wells(block("A1", "A3"))) == a1_to_a3
+}
+
+test "an open lid is reported even if the line that said so never came" {
+  var session = loaded()
+  started = session.start(block("A1", "A3"), :absorbance(450))
+  Reader.open_lid()
+  Reader.receive.answer_next(:timed_out)
+  expect session.collect(take started) fails :lid_open
+  expect commands_after_read() == ["RESEND A1 A2 A3", "ABORT"]
+}
+
+test "a read outlasts a short stall" {
+  Reader.stall_after("A1", 45s)
+  var session = loaded()
+  expect describe(session.read_wells(block("A1", "A3"))) == a1_to_a3
+  expect commands_after_read() == ["RESEND A2 A3", "EJECT"]
+}
+
+test "a long stall ends in hanging up, with no abort sent behind the unanswered command" {
+  Reader.stall_after("A1")
+  var session = loaded()
+  began = Clock.monotonic()
+  expect session.read_wells(block("A1", "A3")) fails :stalled
+  expect 60s <= Clock.monotonic() - began < 61s
+  expect commands_after_read() == ["RESEND A2 A3"]
+  expect not session.is_open() and Reader.plate is none
+}
+
+test "a read that runs past the script's deadline is aborted" {
+  Reader.stall_after("A1", 3s)
+  var session = loaded()
+  expect tasks.limit_waits(1s, () => session.read_wells(block("A1", "A3"))) fails :canceled
+  expect commands_after_read() == ["ABORT"]
+  expect session.is_open() and Reader.plate is none
+}
+
+// Repeats one line every second, in place of whatever the reader sends.
+type Babbler { line: Text }
+
+Babbler is Reader {
+  forward dial, send, hang_up
+
+  fn receive(self, edit _link: Link) -> Reader.receive {
+    if tasks.sleep(1s) is :woke { :line(@line) } else { :canceled }
+  }
+}
+
+test "a reader that never stops talking doesn't hold a read for ever" {
+  line = each("~#?", "WELL A1 0.0101", "WELL H12 0.0812", "OK READ")
+  var session = loaded()
+  started = session.start(block("A1", "A3"), :absorbance(450))
+  with Reader = (Babbler { line }) { expect session.collect(take started) fails :stalled }
+}
