@@ -20,6 +20,7 @@ pub shared type FakeReader {
   // The reply that each open connection has yet to receive.
   replies: Map<Int, Text> = Map(),
   connections_dialed: Int = 0,
+  open_connections: Set<Int> = Set(),
   session: Int? = none,
   has_mode: Bool = false,
   run: Run? = none,
@@ -84,7 +85,9 @@ pub fn FakeReader.stall_after(edit self, name: Str, duration: Duration = forever
 
 pub FakeReader is Reader {
   fn dial(edit self, _instrument: grants.Peer) -> Reader.dial {
+    if sim.should_fail("dial") { return :unreachable(:refused(:not_listening)) }
     @connections_dialed += 1
+    _ = @open_connections.add(@connections_dialed)
     :connected(:numbered(@connections_dialed))
   }
 
@@ -94,6 +97,7 @@ pub FakeReader is Reader {
       Sim.fail("{line} was sent while another command awaited its reply")
     }
 
+    if @has_lost(connection) { return :closed }
     @commands.push(line)
     words = line.words().list()
     verb = words.first() else panic("a command isn't blank")
@@ -105,6 +109,7 @@ pub FakeReader is Reader {
   // To the simulator, :timed_out means that there's nothing yet.
   fn receive(edit self, edit link: Link) -> Reader.receive {
     connection = number_of(link.id())
+    if @has_lost(connection) { return :closed }
     loop {
       if @silent_until is some(end) and Clock.monotonic() < end {
         Sim.delay((end - Clock.monotonic()).ms())
@@ -118,12 +123,21 @@ pub FakeReader is Reader {
     }
   }
 
-  fn hang_up(edit self, link: LinkId) {
-    if @session == number_of(link) {
-      @session = none
-      @has_mode = false
-      @eject()
-    }
+  fn hang_up(edit self, link: LinkId) { @disconnect(number_of(link)) }
+}
+
+// In a simulation, a connection may break at any call.
+fn FakeReader.has_lost(edit self, connection: Int) -> Bool {
+  if sim.should_fail("connection") { @disconnect(connection) }
+  not @open_connections.has(connection)
+}
+
+fn FakeReader.disconnect(edit self, connection: Int) {
+  _ = @open_connections.swap_remove(connection)
+  if @session == connection {
+    @session = none
+    @has_mode = false
+    @eject()
   }
 }
 

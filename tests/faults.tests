@@ -1,0 +1,118 @@
+// Reads under generated and simulated faults, through the names that a user sees. The fake itself
+// fails any test in which a command is sent while another awaits its reply.
+
+import platereader { Reader, Reading, Results, Selection, Session, Value, fake_instrument }
+import tasks
+
+with platereader
+
+// With so few wells, the steps often name the same one.
+type Spot = Int where 0 <= it < 4
+const spot_names: List<Text> = ["A1", "Z48", "AA1", "AF48"]
+
+type Times = Int where 1 <= it <= 5
+type Seconds = Int where 0 <= it <= 90
+
+type Fault =
+  | drop(Spot, Times)
+  | drop_checksum(Times)
+  | damage(Spot, Times)
+  | damage_checksum(Times)
+  | open_lid(Spot)
+  | stall(Spot, Seconds)
+
+fn arrange(fault: Fault) {
+  match fault {
+    :drop(spot, times) => Reader.drop_line(spot_names[spot], times)
+    :drop_checksum(times) => Reader.drop_checksum(times)
+    :damage(spot, times) => Reader.damage_line(spot_names[spot], times)
+    :damage_checksum(times) => Reader.damage_checksum(times)
+    :open_lid(spot) => Reader.open_lid_after(spot_names[spot])
+    :stall(spot, seconds) => Reader.stall_after(spot_names[spot], 1s * seconds)
+  }
+}
+
+fn read_plate(edit session: Session, names: [Text]) -> Results {
+  var wells = Selection.new(:wells_1536)
+  for name in names { wells.add(name) }
+  session.load(:wells_1536)
+  started = session.start(wells, :absorbance(450))
+  session.collect(take started)
+}
+
+fn by_name(table: Results) -> Map<Text, Reading> {
+  Map.of_pairs(table.readings.map((well, reading) => (well.name(), reading)))
+}
+
+// Gives the fake these readings, and returns the table that a read of those wells should give.
+fn fill_plate(contents: [(Spot, Reading)]) -> Map<Text, Reading> {
+  var expected = Map<Text, Reading>()
+  for (spot, reading) in contents {
+    Reader.set_reading(spot_names[spot], reading)
+    expected[spot_names[spot]] = reading
+  }
+
+  expected
+}
+
+test "a read gives just what was measured or fails, and the plate comes out" (
+  contents: List<(Spot, Reading)>,
+  faults: List<Fault>,
+) {
+  expected = fill_plate(contents)
+  for fault in faults { arrange(fault) }
+  var session = Session.open(Reader.dial(fake_instrument()))
+  table = read_plate(edit session, expected.keys()) catch _ {
+    expect not faults.is_empty() and Reader.plate is none
+    return
+  }
+
+  expect by_name(table) == expected and Reader.plate is none
+}
+
+type FewTimes = Int where 0 <= it <= 3
+
+test "a read survives any lines being dropped up to three times" (
+  contents: List<(Spot, Reading)>,
+  drops: [FewTimes; 5],
+) {
+  expected = fill_plate(contents)
+  for spot, name in spot_names { Reader.drop_line(name, drops[spot]) }
+  Reader.drop_checksum(drops[4])
+  var session = Session.open(Reader.dial(fake_instrument()))
+  expect by_name(read_plate(edit session, expected.keys())) == expected
+}
+
+// Returns none if the script fails.
+fn run_script(names: [Text]) -> Map<Text, Reading>? {
+  {
+    var session = Session.open(Reader.dial(fake_instrument()))
+    by_name(read_plate(edit session, names))
+  } catch _ {
+    none
+  }
+}
+
+test "whatever calls are lost or late, no table is wrong and no plate is left in" {
+  expected = fill_plate([(0, :value(1.5)), (2, :over_range), (3, :value(-0.25))])
+  Reader.drop_line("AA1")
+  table = simulate(() => run_script(expected.keys()))
+  expect table is none or table == expected
+  expect Reader.plate is none
+}
+
+test "scripts that compete for one reader each get their own wells" {
+  expected = fill_plate([(0, :value(1)), (1, :value(2)), (2, :value(3))])
+  tables = simulate(only: [], () => tasks.map(expected.keys(), name => {
+    // A script that finds the reader busy tries again.
+    for _ in 0..5 {
+      if run_script([name]) is some(table) { return table }
+      _ = tasks.sleep(1s)
+    }
+
+    Map<Text, Reading>()
+  }))
+
+  expect tables == expected.map((name, reading) => Map.of_pairs([(name, reading)]))
+  expect Reader.plate is none
+}
