@@ -36,6 +36,14 @@ pub fn Channel.ask(edit self, command: Command) fails Error {
       and answers(line, command)
   }
 
+  // It succeeds only if this very command was sent, and accepted.
+  claim before Reader.send(_, line) { line == command.line() }
+  claim if succeeds {
+    @is_open()
+      and last Reader.receive returned :line(text)
+      and protocol.parse_line(text) is some(:accepted(_))
+  }
+
   // The connection is only put back after the reply, so every failure before then hangs up.
   var connection = @connection.take() else fail Error.disconnected
   match tasks.limit_waits(@timeout, () => Reader.send(connection.link, command.line())) {

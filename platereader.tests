@@ -3,9 +3,10 @@ import tls
 
 with Net = FakePeer {}, Tls = tls.Off {}
 
+fn instrument() -> grants.Peer { grants.peer_plaintext("reader.example", 5025) }
+
 fn connect() -> Link {
-  :connected(link) = take Reader.dial(grants.peer_plaintext("reader.example", 5025))
-    else panic("the fake accepts every connection")
+  :connected(link) = take Reader.dial(instrument()) else panic("the fake accepts every connection")
   link
 }
 
@@ -39,7 +40,27 @@ test "Tcp joins pieces into lines, and skips one that's too long or unfinished" 
 test "Tcp says why it couldn't connect" {
   Net.connect.answer_next(:refused(:not_listening))
   with Reader = (Tcp {}) {
-    expect Reader.dial(grants.peer_plaintext("reader.example", 5025))
-      is :unreachable(:refused(:not_listening))
+    expect Reader.dial(instrument()) is :unreachable(:refused(:not_listening))
   }
+}
+
+test "a session over Tcp hangs up on a reader that doesn't reply" {
+  Net.incoming = copy "OK HELLO\nOK LO".bytes
+  Net.stays_open = true
+  with Reader = (Tcp {}) {
+    var session = Session.open(Reader.dial(instrument()))
+    expect session.load(:wells_96) fails :stalled
+    expect session.load(:wells_96) fails :disconnected
+  }
+
+  expect Net.sent.utf8_lossy() == "HELLO 1\nLOAD 96\n" and Net.open == 0
+}
+
+test "a session over Tcp notices that its command couldn't be written" {
+  Net.write.answer_next(:closed)
+  with Reader = (Tcp {}) {
+    expect Session.open(Reader.dial(instrument())) fails :disconnected
+  }
+
+  expect Net.open == 0
 }

@@ -171,6 +171,16 @@ test "nothing else can be done during a read" {
   expect describe(session.collect(take started)) == a1_to_a3
 }
 
+test "a read belongs only to the session that started it" {
+  var other = open()
+  Reader.receive.answer_next(:closed)
+  expect other.load(:wells_96) fails :disconnected
+  var session = loaded()
+  started = session.start(block("A1", "A3"), :absorbance(450))
+  expect session.owns(started) and not other.owns(started)
+  session.abort(take started)
+}
+
 test "a read that's refused leaves the plate in, to be tried again" {
   var session = loaded()
   Reader.open_lid()

@@ -1,6 +1,6 @@
 // A script that uses the package. It reads some wells' absorbance, and prints them.
 //
-//     demo --reader 127.0.0.1:5025 --format wells_384 A1:B3 P24
+//     demo --reader 127.0.0.1:5025 --format wells-384 A1:B3 P24
 
 import cli
 import grants

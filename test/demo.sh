@@ -13,7 +13,7 @@ until [ -s "$work/commands" ]; do
 done
 
 address=$(sed -n 's/^listening on //p' "$work/commands")
-"$work/demo" --reader "$address" --format wells_1536 AF48:A1 > "$work/table"
+"$work/demo" --reader "$address" --format wells-1536 AF48:A1 > "$work/table"
 wait "$reader"
 
 row=0
