@@ -25,7 +25,8 @@ pub shared type FakeReader {
   has_mode: Bool = false,
   run: Run? = none,
   is_lid_open: Bool = false,
-  silent_until: MonotonicTime? = none,
+  // This is in Sim's time, because users would have to grant Clock to the whole package.
+  silent_until_ms: Int = 0,
   // What's to happen once each of these wells has been streamed.
   mishaps: Map<Well, Mishap> = Map(),
 }
@@ -75,7 +76,7 @@ pub fn FakeReader.close_lid(edit self) { @is_lid_open = false }
 
 // Sends nothing for this long, starting now.
 pub fn FakeReader.stall(edit self, duration: Duration = forever) {
-  @silent_until = Clock.monotonic() + duration
+  @silent_until_ms = Sim.now() + duration.ms()
 }
 
 // Stalls in the middle of a read, just after this well's line.
@@ -111,8 +112,8 @@ pub FakeReader is Reader {
     connection = number_of(link.id())
     if @has_lost(connection) { return :closed }
     loop {
-      if @silent_until is some(end) and Clock.monotonic() < end {
-        Sim.delay((end - Clock.monotonic()).ms())
+      if Sim.now() < @silent_until_ms {
+        Sim.delay(@silent_until_ms - Sim.now())
         return :timed_out
       }
 
