@@ -13,3 +13,17 @@
 5. The values that I get are the ones that the reader measured, whichever lines were dropped or damaged.
 6. No command is sent while another still awaits its reply.
 7. Every read that I start ends by being collected or aborted, and my plate isn't left in the reader.
+
+## Other rules
+- A column may be padded to two digits, so B07 is B7. Names are printed without padding.
+- Lowercase names are refused, since some labs use a to f for rows 27 to 32.
+- A block's corners may be any opposite pair, in either order. A well that's chosen twice is read once.
+- Wells are read and listed in plate order, row by row. A read of no wells gives an empty table.
+- A selection has to be for the format of the plate that's loaded.
+- The driver only requires that a wavelength is positive and a gain isn't negative. The reader refuses what it can't do, and the fake accepts everything.
+- If the reader refuses to start a read, as with its lid open, the plate stays in and the script may try again. If the lid opens during a read, the read fails and is aborted.
+- Between starting a read and ending it, the session's other commands fail with `:read_in_progress`.
+- Missing lines are asked for when the checksum's line arrives, or after `timeout` without a useful line. The read fails with `:incomplete` after `retries` requests in a row that bring none of them.
+- If the checksum doesn't match, the whole read is asked for again, up to `retries` times. A read that fails gives no partial table.
+- If a reply is overdue, or the task is canceled while it waits for one, the session is closed for good. A task that's canceled while it waits for a read's lines still aborts the read.
+- If a read worked but its plate couldn't be ejected, `collect` hangs up and fails with `:not_ejected`, which holds the results.
