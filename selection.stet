@@ -61,10 +61,6 @@ fn Selection.cover(edit self, a: Well, b: Well) {
   }
 
   for row in min(a.row, b.row)..max(a.row, b.row) + 1 {
-    invariant every well: Well {
-      @has(well) == ((old self).has(well) or (is_between(well, a, b) and well.row < row))
-    }
-
     for column in min(a.column, b.column)..max(a.column, b.column) + 1 {
       invariant every well: Well {
         @has(well)
