@@ -49,6 +49,7 @@ pub fn Format.well(self, name: Str) -> Well fails NoSuchWell {
 
 pub fn Well.name(self) -> Text {
   claim spells(result.bytes, self)
+  claim result.bytes == printed_name(self)
 
   var name = ""
   if @row > 26 { name.push('A') }
@@ -94,6 +95,17 @@ pub spec fn spells(name: [u8], well: Well) -> Bool {
       and name[1] == 'A' + well.row - 27
       and spells_column(name[2..], well.column)
   }
+}
+
+// Of a well's spellings, the one whose column isn't padded.
+pub spec fn printed_name(well: Well) -> [u8] {
+  letters: [u8] = if well.row <= 26 {
+    [u8('A' + well.row - 1)]
+  } else {
+    ['A', u8('A' + well.row - 27)]
+  }
+
+  letters + decimal(well.column)
 }
 
 spec fn spells_column(digits: [u8], column: Int) -> Bool {

@@ -85,15 +85,48 @@ fn parse_reading(word: Str) -> Reading? {
 // The lines are written out again from what was parsed, so the checksum vouches for the values
 // that a script gets, and not just for the bytes that arrived.
 pub fn checksum(readings: Map<Well, Reading>) -> u32 {
-  var sum: u32 = 0
-  for well, reading in readings {
-    word: Text = match reading {
-      :value(value) => value.text()
-      :over_range => "OVER"
-    }
+  claim result == checksum_of(readings)
 
-    sum = crc.crc32(sum, "WELL {well} {word}\n")
+  var sum: u32 = 0
+  spec entries = readings.entry_list()
+  spec var done = 0
+  for well, reading in readings {
+    invariant done + _rest.size() == entries.size
+    invariant sum == crc.crc32_of(0, lines_of(entries[..done]))
+
+    proof crc.crc32_of_concatenation(0, lines_of(entries[..done]), line_of(well, reading))
+    sum = crc.crc32(sum, well_line(well, reading))
+    spec done += 1
   }
 
   sum
+}
+
+fn well_line(well: Well, reading: Reading) -> Text {
+  claim result.bytes == line_of(well, reading)
+
+  word: Text = match reading {
+    :value(value) => value.text()
+    :over_range => "OVER"
+  }
+
+  "WELL {well} {word}\n"
+}
+
+// The checksum as PROTOCOL.md defines it: the CRC-32 of every well's line, in order.
+pub spec fn checksum_of(readings: Map<Well, Reading>) -> u32 {
+  crc.crc32_of(0, lines_of(readings.entry_list()))
+}
+
+spec fn lines_of(entries: [MapEntry<Well, Reading>]) -> [u8] {
+  entries.flat_map(entry => line_of(entry.key, entry.value))
+}
+
+spec fn line_of(well: Well, reading: Reading) -> [u8] {
+  word = match reading {
+    :value(value) => fixed_point_text(value.units, 4)
+    :over_range => "OVER".bytes
+  }
+
+  "WELL ".bytes + plate.printed_name(well) + [' '] + word + ['\n']
 }

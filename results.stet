@@ -13,6 +13,12 @@ pub Results is Equal
 
 // Returns a well's reading by its name, or none if that well wasn't requested.
 pub fn Results.get(self, name: Str) -> Reading? fails NoSuchWell {
+  claim if @format.well(name) returns well {
+    succeeds and result == @readings.get(well)
+  } else {
+    fails
+  }
+
   @readings.get(@format.well(name))
 }
 
@@ -26,9 +32,10 @@ pub fn Results.over_range(self) -> List<Well> {
 // What has arrived so far of one read.
 pub type Received {
   pub readonly requested: Selection,
-  readings: Map<Well, Reading> = Map(),
-  checksum: u32? = none,
+  pub readonly readings: Map<Well, Reading> = Map(),
+  pub readonly checksum: u32? = none,
 }
+  claim every well, _ in @readings { @requested.has(well) }
 
 pub fn Received.new(take requested: Selection) -> Received { Received { requested } }
 
@@ -45,17 +52,44 @@ pub fn Received.needs(self, line: Line) -> Bool {
 
 // Keeps a line if it's needed.
 pub fn Received.add(edit self, line: Line) {
+  // A line is kept just as it came, and never replaces an earlier one.
+  claim identical(@requested, old @requested)
+  claim every well: Well {
+    @readings.get(well)
+      == if line is :well(named, reading) and named == well and @requested.has(well) {
+        (old @readings).get(well) else reading
+      } else {
+        (old @readings).get(well)
+      }
+  }
+
+  claim @checksum
+    == if line is :end(checksum) { (old @checksum) else checksum } else { old @checksum }
+
   if not @needs(line) { return }
   if line is :well(well, reading) { @readings[well] = reading }
   if line is :end(checksum) { @checksum = checksum }
 }
 
 pub fn Received.missing_wells(self) -> List<Well> {
+  claim every well: Well {
+    result.has(well) == (@requested.has(well) and not @readings.has(well))
+  }
+
   @requested.wells().filter(well => not @readings.has(well))
 }
 
 // Returns how many lines have yet to arrive, counting the checksum's.
 pub fn Received.lines_missing(self) -> Int {
+  claim result >= 0
+  claim (result == 0) == (@checksum is not none and @has_every_well())
+
+  // Every reading is for a requested well, so counting them is as good as looking for each.
+  proof pigeonhole(@readings.keys(), well => well, @requested.wells())
+  prove if @has_every_well() { @requested.size() <= @readings.size } by {
+    pigeonhole(@requested.wells(), well => well, @readings.keys())
+  }
+
   @requested.size() - @readings.size + if @checksum is none { 1 } else { 0 }
 }
 
@@ -66,8 +100,30 @@ pub fn Received.results(self) -> Results? {
       and every well: Well { table.readings.has(well) == @requested.has(well) }
   }
 
+  // Its values are the ones that arrived, and the reader's checksum covers them all.
+  claim if result is some(table) {
+    table.readings.keys() == @requested.wells()
+      and table.readings == @readings
+      and @checksum == protocol.checksum_of(table.readings)
+  }
+
+  // A read that's whole and sound is never turned down.
+  claim every table: Map<Well, Reading> {
+    if table.keys() == @requested.wells()
+        and table == @readings
+        and @checksum == protocol.checksum_of(table) {
+      result is not none
+    }
+  }
+
   var readings = Map<Well, Reading>()
   for well in @requested.wells() { readings[well] = try @readings.get(well) }
   if @checksum != protocol.checksum(readings) { return none }
   Results { format: @requested.format, readings }
+}
+
+spec fn Received.has_every_well(self) -> Bool {
+  every well: Well {
+    if @requested.has(well) { @readings.has(well) }
+  }
 }

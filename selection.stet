@@ -81,8 +81,19 @@ pub fn Selection.size(self) -> Size { @chosen.size }
 // Returns the wells in plate order, which is row by row.
 pub fn Selection.wells(self) -> List<Well> {
   claim every well: Well { result.has(well) == @has(well) }
+  claim result.size == @size() and is_in_plate_order(result)
 
   @chosen.keys().sorted_by(well => (well.row, well.column))
+}
+
+// Row by row, and with no well twice.
+pub spec fn is_in_plate_order(wells: [Well]) -> Bool {
+  every later in 0..wells.size {
+    every earlier in 0..later {
+      wells[earlier].row < wells[later].row
+        or (wells[earlier].row == wells[later].row and wells[earlier].column < wells[later].column)
+    }
+  }
 }
 
 spec fn is_on_plate(format: Format, name: Str) -> Bool {

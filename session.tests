@@ -275,6 +275,22 @@ test "a line that's always damaged fails the read" {
   expect Reader.commands.last() == "ABORT" and Reader.plate is none
 }
 
+test "a damaged value is caught at either end of a whole plate of any format" {
+  format = each(Format.all)
+  wells = Selection.whole_plate(format)
+  (well, measured) = each(
+    (Well { row: 1, column: 1 }, Value.units(101)),
+    (
+      Well { row: format.rows, column: format.columns },
+      Value.units(format.rows * 100 + format.columns),
+    ),
+  )
+
+  Reader.damage_line(well.name())
+  var session = loaded(format)
+  expect session.read_wells(wells).readings.get(well) == :value(measured)
+}
+
 test "a whole 1536-well stream that was dropped is recovered" {
   wells = Selection.whole_plate(:wells_1536)
   for well in wells.wells() { Reader.drop_line(well.name()) }
