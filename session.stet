@@ -82,6 +82,10 @@ pub fn Session.collect(edit self, take started: Read) -> Results fails Error use
     every well: Well { result.readings.has(well) == requested.has(well) }
   }
 
+  // Each of its values came from the reader, and so did a checksum that matches them all.
+  claim if succeeds { is_sound(result, requested) }
+  claim if fails :not_ejected(table) { is_sound(table, requested) }
+
   // However it ends, the reader has agreed to eject the plate, or else the driver has hung up.
   claim if @is_open() {
     Channel.ask(command: :eject) returned _ or Channel.ask(command: :abort) returned _
@@ -123,6 +127,8 @@ fn Session.idle_plate(self) -> Format? {
 }
 
 fn Session.gather(edit self, wells: Selection) -> Results {
+  claim if succeeds { is_sound(result, wells) }
+
   for attempt in 0..=@retries {
     // A checksum can't say which line was damaged, so they're all asked for again.
     if attempt > 0 { @channel.ask(:resend(wells.wells())) }
@@ -137,8 +143,13 @@ fn Session.gather(edit self, wells: Selection) -> Results {
 
 // Asks again for the lines that were dropped, for as long as that brings any of them.
 fn Session.fill_gaps(edit self, edit received: Received) {
+  claim identical(received.requested, old received.requested)
+  claim only_adds_what_arrived(old received, received)
+
   var retries_left = @retries
   while received.lines_missing() > 0 {
+    invariant only_adds_what_arrived(old received, received)
+
     if retries_left == 0 { fail Error.incomplete(received.missing_wells()) }
     missing = received.lines_missing()
     @channel.ask(:resend(received.missing_wells()))
@@ -149,7 +160,12 @@ fn Session.fill_gaps(edit self, edit received: Received) {
 
 // Takes in lines until the stream ends or falls silent, or there are none left to wait for.
 fn Session.receive_stream(edit self, edit received: Received) {
+  claim identical(received.requested, old received.requested)
+  claim only_adds_what_arrived(old received, received)
+
   while received.lines_missing() > 0 {
+    invariant only_adds_what_arrived(old received, received)
+
     line = @channel.listen(line => received.needs(line) or line is :end(_) | :fault(_)) else return
     if line is :fault(code) { fail errors.from_code(code) }
     received.add(line)
@@ -165,4 +181,25 @@ fn Session.end_read(edit self, command: protocol.Command) {
     @channel.close()
     fail e
   }
+}
+
+// Whether a table is for just these wells, and holds only what the reader sent and vouched for.
+spec fn is_sound(table: Results, wells: Selection) -> Bool {
+  table.format == wells.format
+    and table.readings.keys() == wells.wells()
+    and (every well, reading in table.readings { has_arrived(:well(well, reading)) })
+    and has_arrived(:end(protocol.checksum_of(table.readings)))
+}
+
+spec fn only_adds_what_arrived(before: Received, after: Received) -> Bool {
+  (every well, reading in after.readings {
+    before.readings.get(well) == reading or has_arrived(:well(well, reading))
+  })
+    and if after.checksum is some(checksum) {
+      before.checksum == checksum or has_arrived(:end(checksum))
+    }
+}
+
+spec fn has_arrived(line: protocol.Line) -> Bool {
+  any Reader.receive returned :line(text) { protocol.parse_line(text) == line }
 }
