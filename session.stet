@@ -44,6 +44,11 @@ pub fn Session.open(take dialed: Reader.dial, options: Options = Options {}) -> 
 pub fn Session.is_open(self) -> Bool { @channel.is_open() }
 
 pub fn Session.load(edit self, format: Format) fails Error uses Reader, tasks {
+  claim before Channel.ask(_, command) { command == :load(format) and (old self).is_ready(:empty) }
+  claim succeeds == Channel.ask returned _
+  claim if (old self).is_ready(:empty) { Channel.ask called }
+  claim @tray == if succeeds { :loaded(format) } else { old @tray }
+
   if @idle_plate() is not none { fail Error.plate_already_loaded }
   @channel.ask(:load(format))
   @tray = :loaded(format)
@@ -51,6 +56,14 @@ pub fn Session.load(edit self, format: Format) fails Error uses Reader, tasks {
 
 // Ejects a plate without reading it.
 pub fn Session.eject(edit self) fails Error uses Reader, tasks {
+  spec has_plate = (old self).is_open() and old @tray is :loaded(_)
+  claim before Channel.ask(_, command) { command == :eject and has_plate }
+  claim if has_plate { Channel.ask called }
+
+  // The plate is only forgotten once the reader has agreed to eject it.
+  claim succeeds == Channel.ask returned _
+  claim @tray == if succeeds { :empty } else { old @tray }
+
   if @idle_plate() is none { fail Error.no_plate }
   @channel.ask(:eject)
   @tray = :empty
@@ -60,6 +73,19 @@ pub fn Session.eject(edit self) fails Error uses Reader, tasks {
 pub fn Session.start(edit self, wells: Selection, measurement: Measurement) -> Read fails Error
     uses Reader, tasks {
   claim if succeeds { identical(result.wells, wells) }
+
+  // These wells are read only once the reader has accepted these settings.
+  claim before Channel.ask(_, command) {
+    (old self).is_ready(:loaded(wells.format))
+      and (command == :mode(measurement)
+        or (command == :read(wells.wells())
+          and Channel.ask(command: :mode(measurement)) returned _))
+  }
+
+  // The script gets a read to finish exactly when the reader has agreed to one.
+  claim succeeds == Channel.ask(command: :read(wells.wells())) returned _
+  claim if (old self).is_ready(:loaded(wells.format)) { succeeds or Channel.ask failed _ }
+  claim @tray == if succeeds { :reading } else { old @tray }
 
   format = @idle_plate() else fail Error.no_plate
   if wells.format != format {
@@ -91,6 +117,8 @@ pub fn Session.collect(edit self, take started: Read) -> Results fails Error use
     Channel.ask(command: :eject) returned _ or Channel.ask(command: :abort) returned _
   }
 
+  claim @tray == :empty
+
   Read { wells, .. } = take started
   table = @gather(wells) catch e {
     // If the abort fails too, that closes the session. It's `e` that says what went wrong.
@@ -106,6 +134,7 @@ pub fn Session.collect(edit self, take started: Read) -> Results fails Error use
 pub fn Session.abort(edit self, take started: Read) fails Error uses Reader, tasks {
   require @owns(started)
   claim if succeeds { Channel.ask(command: :abort) returned _ } else { not @is_open() }
+  claim @tray == :empty
 
   Read { .. } = take started
   @end_read(:abort)
@@ -182,6 +211,9 @@ fn Session.end_read(edit self, command: protocol.Command) {
     fail e
   }
 }
+
+// Whether a command that needs the tray to be like this may be sent.
+spec fn Session.is_ready(self, tray: Tray) -> Bool { @is_open() and @tray == tray }
 
 // Whether a table is for just these wells, and holds only what the reader sent and vouched for.
 spec fn is_sound(table: Results, wells: Selection) -> Bool {

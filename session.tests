@@ -345,6 +345,57 @@ test "a read that runs past the script's deadline is aborted" {
   expect session.is_open() and Reader.plate is none
 }
 
+// Garbles each command that has this verb, so that the reader refuses it with SYNTAX.
+type Garbler { verb: Text }
+
+Garbler is Reader {
+  forward dial, receive, hang_up
+
+  fn send(self, link: Link, line: Str) -> Reader.send {
+    if line.starts_with(@verb) { Reader.send(link, "{@verb} ?") } else { Reader.send(link, line) }
+  }
+}
+
+test "a plate isn't read with the last read's settings if its own are refused" {
+  var session = loaded()
+  _ = session.read_wells(block("A1", "A1"))
+  session.load(:wells_96)
+  with Reader = (Garbler { verb: "MODE" }) {
+    expect session.read_wells(block("A1", "A3")) fails :refused("SYNTAX")
+  }
+
+  expect commands_after_read() == ["EJECT", "LOAD 96", "MODE ?"]
+  expect describe(session.read_wells(block("A1", "A3"))) == a1_to_a3
+}
+
+test "a plate that the reader won't eject is still loaded" {
+  var session = loaded()
+  with Reader = (Garbler { verb: "EJECT" }) { expect session.eject() fails :refused("SYNTAX") }
+  expect session.load(:wells_96) fails :plate_already_loaded
+  session.eject()
+  expect Reader.plate is none
+}
+
+test "an abort that's refused hangs up" {
+  var session = loaded()
+  started = session.start(block("A1", "A3"), :absorbance(450))
+  with Reader = (Garbler { verb: "ABORT" }) {
+    expect session.abort(take started) fails :refused("SYNTAX")
+  }
+
+  expect not session.is_open() and Reader.plate is none
+}
+
+test "a read that fails says why, even if its abort is refused" {
+  Reader.open_lid_after("A1")
+  var session = loaded()
+  with Reader = (Garbler { verb: "ABORT" }) {
+    expect session.read_wells(block("A1", "A3")) fails :lid_open
+  }
+
+  expect not session.is_open() and Reader.plate is none
+}
+
 // Repeats one line every second, in place of whatever the reader sends.
 type Babbler { line: Text }
 
