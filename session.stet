@@ -158,13 +158,23 @@ fn Session.idle_plate(self) -> Format? {
 fn Session.gather(edit self, wells: Selection) -> Results {
   claim if succeeds { is_sound(result, wells) }
 
+  // It gives up on the checksum after the first try and all of the retries, and no sooner.
+  claim Received.results.calls.size <= old @retries + 1
+  claim if fails :bad_checksum { Received.results.calls.size == old @retries + 1 }
+
   for attempt in 0..=@retries {
+    invariant Received.results.calls.size == attempt
+
     // A checksum can't say which line was damaged, so they're all asked for again.
     if attempt > 0 { @channel.ask(:resend(wells.wells())) }
     var received = Received.new(wells)
     @receive_stream(edit received)
     @fill_gaps(edit received)
-    if received.results() is some(table) { return table }
+    prove every well, reading in received.readings { has_arrived(:well(well, reading)) }
+    if received.results() is some(table) {
+      prove every well, reading in table.readings { received.readings.get(well) == reading }
+      return table
+    }
   }
 
   fail Error.bad_checksum
@@ -174,6 +184,10 @@ fn Session.gather(edit self, wells: Selection) -> Results {
 fn Session.fill_gaps(edit self, edit received: Received) {
   claim identical(received.requested, old received.requested)
   claim only_adds_what_arrived(old received, received)
+  claim if succeeds { received.lines_missing() == 0 }
+  claim if fails :incomplete(missing) {
+    received.lines_missing() > 0 and missing == received.missing_wells()
+  }
 
   var retries_left = @retries
   while received.lines_missing() > 0 {

@@ -275,6 +275,73 @@ test "a line that's always damaged fails the read" {
   expect Reader.commands.last() == "ABORT" and Reader.plate is none
 }
 
+test "the whole read is asked for again as many times as `retries` says" {
+  retries = each(0..=5)
+  times = each(0..=7)
+  Reader.damage_line("A2", times)
+  var session = loaded(options: Options { retries })
+  if times <= retries {
+    expect describe(session.read_wells(block("A1", "A3"))) == a1_to_a3
+  } else {
+    expect session.read_wells(block("A1", "A3")) fails :bad_checksum
+  }
+
+  expect Reader.commands.count(command => command == "RESEND A1 A2 A3") == min(times, retries)
+}
+
+test "a missing line is asked for as many times as `retries` says" {
+  retries = each(0..=5)
+  times = each(0..=7)
+  Reader.drop_line("A2", times)
+  var session = loaded(options: Options { retries })
+  if times <= retries {
+    expect describe(session.read_wells(block("A1", "A3"))) == a1_to_a3
+  } else {
+    expect session.read_wells(block("A1", "A3")) fails :incomplete([Well { row: 1, column: 2 }])
+  }
+
+  expect Reader.commands.count(command => command == "RESEND A2") == min(times, retries)
+}
+
+test "a request that brings a line starts the count of retries again" {
+  Reader.drop_line("A1", times: 3)
+  Reader.drop_line("A3", times: 7)
+  var session = loaded()
+  expect session.read_wells(block("A1", "A3")) fails :incomplete([Well { row: 1, column: 3 }])
+  expect commands_after_read() == [
+    "RESEND A1 A3", "RESEND A1 A3", "RESEND A1 A3", "RESEND A3", "RESEND A3", "RESEND A3", "ABORT",
+  ]
+}
+
+test "a line that's dropped from a repeated read is asked for too" {
+  Reader.drop_line("A1")
+  var session = loaded()
+  started = session.start(block("A1", "A3"), :absorbance(450))
+
+  // These stand in for the first stream, so it's the second that loses A1.
+  for line in ["WELL A1 0.0101", "WELL A2 0.0102", "WELL A3 0.0103", "END 00000000"] {
+    Reader.receive.answer_next(:line(line))
+  }
+
+  expect describe(session.collect(take started)) == a1_to_a3
+  expect commands_after_read() == ["RESEND A1 A2 A3", "RESEND A1", "EJECT"]
+}
+
+test "a slow read may take longer than `timeout`, if each line comes in time" {
+  for name in ["A1", "A2", "A3"] { Reader.stall_after(name, 9s) }
+  var session = loaded(options: Options { timeout: 10s })
+  expect describe(session.read_wells(block("A1", "A3"))) == a1_to_a3
+  expect commands_after_read() == ["EJECT"]
+}
+
+test "a stream that falls silent is asked for again after `timeout`" {
+  Reader.drop_checksum()
+  var session = loaded(options: Options { timeout: 10s })
+  began = Clock.monotonic()
+  expect describe(session.read_wells(block("A1", "A3"))) == a1_to_a3
+  expect 10s <= Clock.monotonic() - began < 11s
+}
+
 test "a damaged value is caught at either end of a whole plate of any format" {
   format = each(Format.all)
   wells = Selection.whole_plate(format)
