@@ -14,6 +14,7 @@ type Tray = empty | loaded(Format) | reading
 
 // Dropping a session hangs up, which makes the reader eject any plate.
 pub unique type Session { link: LinkId, channel: Channel, retries: Size, tray: Tray }
+  claim every method { @link == old @link and @retries == old @retries }
 
 // A read that's under way. It has to be given back to its session's `collect` or `abort`.
 pub unique type Read { link: LinkId, pub readonly wells: Selection } must finish
@@ -21,6 +22,14 @@ pub unique type Read { link: LinkId, pub readonly wells: Selection } must finish
 // Starts a session, as in `Session.open(Reader.dial(instrument))`.
 pub fn Session.open(take dialed: Reader.dial, options: Options = Options {}) -> Session fails Error
     uses Reader, tasks {
+  claim if succeeds {
+    old dialed is :connected(dialed_link)
+      and result.link == dialed_link.id()
+      and result.retries == options.retries
+      and result.is_ready(:empty)
+      and Channel.ask(command: :hello) returned _
+  }
+
   link = match take dialed {
     :connected(link) => link
     :unreachable(reason) => fail Error.unreachable(reason)
@@ -86,6 +95,11 @@ pub fn Session.start(edit self, wells: Selection, measurement: Measurement) -> R
   claim succeeds == Channel.ask(command: :read(wells.wells())) returned _
   claim if (old self).is_ready(:loaded(wells.format)) { succeeds or Channel.ask failed _ }
   claim @tray == if succeeds { :reading } else { old @tray }
+
+  // The read belongs to this session, and to none that's on another connection.
+  claim if succeeds {
+    every session: Session { session.owns(result) == (session.link == @link) }
+  }
 
   format = @idle_plate() else fail Error.no_plate
   if wells.format != format {

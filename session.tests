@@ -1,3 +1,5 @@
+import sim
+
 with platereader
 
 fn open(options: Options = Options {}) -> Session {
@@ -179,6 +181,34 @@ test "a read belongs only to the session that started it" {
   started = session.start(block("A1", "A3"), :absorbance(450))
   expect session.owns(started) and not other.owns(started)
   session.abort(take started)
+}
+
+// The fake serves one session at a time, so another reader answers this one's HELLO.
+fn open_on_another_reader() -> Session {
+  Reader.send.answer_next(:sent)
+  Reader.receive.answer_next(:line("OK HELLO"))
+  open()
+}
+
+test "a read doesn't belong to another session that's open" {
+  other = open_on_another_reader()
+  var session = loaded()
+  started = session.start(block("A1", "A3"), :absorbance(450))
+  expect other.is_open() and not other.owns(started) and session.owns(started)
+  session.abort(take started)
+}
+
+test "ending another session's read panics before anything is sent" {
+  should_collect = each(true, false)
+  sim.allow_panics(1)
+  expect tasks.isolated(() => {
+    var other = open_on_another_reader()
+    var session = loaded()
+    started = session.start(block("A1", "A3"), :absorbance(450))
+    if should_collect { _ = other.collect(take started) } else { other.abort(take started) }
+  }) fails tasks.StopReport { .. }
+
+  expect commands_after_read() == [] and Reader.plate is none
 }
 
 test "a read that's refused leaves the plate in, to be tried again" {
