@@ -44,6 +44,21 @@ pub fn Channel.ask(edit self, command: Command) fails Error {
       and protocol.parse_line(text) is some(:accepted(_))
   }
 
+  // Only a refusal leaves the channel open after a failure, and it's reported by the reader's code.
+  claim if fails error {
+    if @is_open() {
+      last Reader.receive returned :line(text)
+        and protocol.parse_line(text) is some(:refused(_, code))
+        and if code == "LID_OPEN" {
+          error is :lid_open
+        } else {
+          error is :refused(given) and given == code
+        }
+    } else {
+      error is :stalled | :disconnected | :canceled
+    }
+  }
+
   // The connection is only put back after the reply, so every failure before then hangs up.
   var connection = @connection.take() else fail Error.disconnected
   match tasks.limit_waits(@timeout, () => Reader.send(connection.link, command.line())) {
@@ -59,8 +74,15 @@ pub fn Channel.ask(edit self, command: Command) fails Error {
 
 // Waits for a line of a stream, and returns none if none that's wanted comes in time.
 pub fn Channel.listen(edit self, is_wanted: fn(Line) -> Bool) -> Line? fails Error {
+  claim if fails { fails :canceled or (fails :disconnected and not @is_open()) }
+  claim if not fails :disconnected { @is_open() }
+
   edit connection = @connection else fail Error.disconnected
-  wait_for(edit connection.link, @timeout, is_wanted) catch :stalled { none }
+  wait_for(edit connection.link, @timeout, is_wanted) catch e {
+    if e is :stalled { return none }
+    if e is :disconnected { @close() }
+    fail e
+  }
 }
 
 fn answers(line: Line, command: Command) -> Bool {

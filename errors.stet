@@ -9,6 +9,8 @@ pub type Error =
   | unreachable(grants.ConnectError)
   | stalled
   | disconnected
+  // The task was canceled, or ran past its own deadline. That closes the session too, unless
+  // `collect` was waiting for the read's lines and the reader then agreed to abort.
   | canceled
   // The reader said no.
   | lid_open

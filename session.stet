@@ -57,6 +57,9 @@ pub fn Session.load(edit self, format: Format) fails Error uses Reader, tasks {
   claim succeeds == Channel.ask returned _
   claim if (old self).is_ready(:empty) { Channel.ask called }
   claim @tray == if succeeds { :loaded(format) } else { old @tray }
+  claim if fails error {
+    @is_open() == not (error is :stalled | :disconnected | :canceled)
+  }
 
   if @idle_plate() is not none { fail Error.plate_already_loaded }
   @channel.ask(:load(format))
@@ -72,6 +75,9 @@ pub fn Session.eject(edit self) fails Error uses Reader, tasks {
   // The plate is only forgotten once the reader has agreed to eject it.
   claim succeeds == Channel.ask returned _
   claim @tray == if succeeds { :empty } else { old @tray }
+  claim if fails error {
+    @is_open() == not (error is :stalled | :disconnected | :canceled)
+  }
 
   if @idle_plate() is none { fail Error.no_plate }
   @channel.ask(:eject)
@@ -95,6 +101,9 @@ pub fn Session.start(edit self, wells: Selection, measurement: Measurement) -> R
   claim succeeds == Channel.ask(command: :read(wells.wells())) returned _
   claim if (old self).is_ready(:loaded(wells.format)) { succeeds or Channel.ask failed _ }
   claim @tray == if succeeds { :reading } else { old @tray }
+  claim if fails error {
+    @is_open() == not (error is :stalled | :disconnected | :canceled)
+  }
 
   // The read belongs to this session, and to none that's on another connection.
   claim if succeeds {
@@ -132,6 +141,7 @@ pub fn Session.collect(edit self, take started: Read) -> Results fails Error use
   }
 
   claim @tray == :empty
+  claim if fails :stalled | :disconnected | :not_ejected(_) { not @is_open() }
 
   Read { wells, .. } = take started
   table = @gather(wells) catch e {

@@ -78,6 +78,7 @@ test "a script's own deadline isn't reported as a stall" {
   var session = open()
   Reader.stall()
   expect tasks.limit_waits(1s, () => session.load(:wells_96)) fails :canceled
+  expect not session.is_open() and Reader.plate is none
 }
 
 fn loaded(format: Format = :wells_96, options: Options = Options {}) -> Session {
@@ -246,10 +247,10 @@ test "the results aren't lost if the plate won't eject" {
 test "a connection that's lost during a read closes the session" {
   var session = loaded()
   started = session.start(block("A1", "A3"), :absorbance(450))
-  Reader.receive.answer_next(:closed)
-  Reader.send.answer_next(:closed)
+  Reader.receive.answer_next(each(:closed, :malformed))
   expect session.collect(take started) fails :disconnected
-  expect not session.is_open()
+  expect not session.is_open() and Reader.plate is none
+  expect commands_after_read() == []
 }
 
 fn commands_after_read() -> List<Text> { copy Reader.commands[4..] }
@@ -440,6 +441,23 @@ test "a read that runs past the script's deadline is aborted" {
   expect tasks.limit_waits(1s, () => session.read_wells(block("A1", "A3"))) fails :canceled
   expect commands_after_read() == ["ABORT"]
   expect session.is_open() and Reader.plate is none
+}
+
+test "a canceled read hangs up if its abort gets no reply" {
+  Reader.stall_after("A1")
+  var session = loaded()
+  expect tasks.limit_waits(1s, () => session.read_wells(block("A1", "A3"))) fails :canceled
+  expect commands_after_read() == ["ABORT"]
+  expect not session.is_open() and Reader.plate is none
+}
+
+test "a dial that's late, canceled or broken says which" {
+  Reader.dial.answer_next(:timed_out)
+  expect open() fails :unreachable(:timed_out)
+  Reader.dial.answer_next(:canceled)
+  expect open() fails :canceled
+  Reader.dial.answer_next(:malformed)
+  expect open() fails :disconnected
 }
 
 // Garbles each command that has this verb, so that the reader refuses it with SYNTAX.
