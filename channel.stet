@@ -12,6 +12,14 @@ unique type Connection { link: Link, id: LinkId } cleanup Reader.hang_up(id)
 
 // A channel that has its connection has no command that awaits a reply.
 pub unique type Channel { connection: Connection?, timeout: Duration }
+  // It never closes without hanging up, and never opens again.
+  claim every method {
+    if @is_open() {
+      (old self).is_open()
+    } else {
+      not (old self).is_open() or Reader.hang_up called
+    }
+  }
 
 pub fn Channel.new(take link: Link, timeout: Duration) -> Channel {
   id = link.id()
@@ -42,6 +50,12 @@ pub fn Channel.ask(edit self, command: Command) fails Error {
     @is_open()
       and last Reader.receive returned :line(text)
       and protocol.parse_line(text) is some(:accepted(_))
+  }
+
+  // A command that the reader accepts doesn't fail.
+  claim if last Reader.receive returned :line(text)
+      and protocol.parse_line(text) == :accepted(command.verb()) {
+    succeeds
   }
 
   // Only a refusal leaves the channel open after a failure, and it's reported by the reader's code.
@@ -86,6 +100,11 @@ pub fn Channel.listen(edit self, is_wanted: fn(Line) -> Bool) -> Line? fails Err
 }
 
 fn answers(line: Line, command: Command) -> Bool {
+  claim result == match line {
+    :accepted(verb) | :refused(verb, _) => verb == command.verb()
+    :well(_, _) | :end(_) | :fault(_) => false
+  }
+
   line is :accepted(verb) | :refused(verb, _) and verb == command.verb()
 }
 

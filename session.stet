@@ -15,6 +15,10 @@ type Tray = empty | loaded(Format) | reading
 // Dropping a session hangs up, which makes the reader eject any plate.
 pub unique type Session { link: LinkId, channel: Channel, retries: Size, tray: Tray }
   claim every method { @link == old @link and @retries == old @retries }
+  // It never closes without hanging up.
+  claim every method {
+    if (old self).is_open() { @is_open() or Reader.hang_up called }
+  }
 
 // A read that's under way. It has to be given back to its session's `collect` or `abort`.
 pub unique type Read { link: LinkId, pub readonly wells: Selection } must finish
@@ -167,7 +171,11 @@ pub fn Session.abort(edit self, take started: Read) fails Error uses Reader, tas
 // Returns whether this is the session that started a read.
 pub fn Session.owns(self, started: Read) -> Bool { started.link == @link }
 
-pub fn Session.close(take self) uses Reader { _ = take self }
+pub fn Session.close(take self) uses Reader {
+  claim if (old self).is_open() { Reader.hang_up called }
+
+  _ = take self
+}
 
 // Returns the format of the plate that's loaded, if any. It fails unless a command may be sent.
 fn Session.idle_plate(self) -> Format? {
@@ -208,6 +216,7 @@ fn Session.gather(edit self, wells: Selection) -> Results {
 fn Session.fill_gaps(edit self, edit received: Received) {
   claim identical(received.requested, old received.requested)
   claim only_adds_what_arrived(old received, received)
+  claim never fails :bad_checksum
   claim if succeeds { received.lines_missing() == 0 }
   claim if fails :incomplete(missing) {
     received.lines_missing() > 0 and missing == received.missing_wells()
@@ -229,6 +238,7 @@ fn Session.fill_gaps(edit self, edit received: Received) {
 fn Session.receive_stream(edit self, edit received: Received) {
   claim identical(received.requested, old received.requested)
   claim only_adds_what_arrived(old received, received)
+  claim never fails :bad_checksum
 
   while received.lines_missing() > 0 {
     invariant only_adds_what_arrived(old received, received)
