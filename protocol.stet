@@ -50,6 +50,14 @@ pub fn Command.verb(self) -> Text {
 
 // Returns the command as it's sent, without a line ending.
 pub fn Command.line(self) -> Text {
+  // A line break would make it two commands, and the second wouldn't wait for the first's reply.
+  claim not result.bytes.has('\n') and not result.bytes.has('\r')
+
+  // A request for wells names each of them, however many there are.
+  claim if self is :read(wells) | :resend(wells) {
+    result.bytes == @verb().bytes + wells.flat_map(well => [' '] + plate.printed_name(well))
+  }
+
   arguments: Text = match self {
     :hello => " 1"
     :load(format) => " {format.well_count()}"
@@ -64,6 +72,13 @@ pub fn Command.line(self) -> Text {
 
 // Returns none for a line that's been damaged.
 pub fn parse_line(line: Str) -> Line? {
+  // A reply is recognized by its words, and nothing else is taken for one.
+  spec words = line.word_list()
+  claim (result is :accepted(_)) == (words.size == 2 and words[0] == "OK")
+  claim (result is :refused(_, _)) == (words.size == 3 and words[0] == "ERR")
+  claim if result is :accepted(verb) { verb == words[1] }
+  claim if result is :refused(verb, code) { verb == words[1] and code == words[2] }
+
   match line.words().list() {
     ["OK", verb] => :accepted(verb)
     ["ERR", verb, code] => :refused(verb, code)

@@ -47,3 +47,21 @@ test "the checksum matches the example in PROTOCOL.md" {
     Map<Well, Reading>.of_pairs([(a1, :value(0.0412)), (a2, :value(1.25)), (af48, :over_range)])
   expect checksum(readings) == 0xd111f35e
 }
+
+test "any well's line parses back to its well and its reading" (well: Well, reading: Reading) {
+  expect parse_line(well_line(well, reading).trim_suffix("\n")) == :well(well, reading)
+}
+
+test "any checksum's line parses back to it" (checksum: u32) {
+  expect parse_line("END {checksum.hex(8)}") == :end(checksum)
+}
+
+test "any settings are sent as they were given" (
+  first: Nanometers,
+  second: Nanometers,
+  gain: Gain,
+) {
+  expect Command.mode(:absorbance(first)).line() == "MODE ABS {first}"
+  expect Command.mode(:fluorescence(excitation: first, emission: second, gain)).line()
+    == "MODE FLUOR {first} {second} {gain}"
+}
