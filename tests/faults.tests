@@ -1,7 +1,9 @@
 // Reads under generated and simulated faults, through the names that a user sees. The fake itself
 // fails any test in which a command is sent while another awaits its reply.
 
-import platereader { Reader, Reading, Results, Selection, Session, Value, fake_instrument }
+import platereader {
+  Format, Reader, Reading, Results, Selection, Session, Value, Well, fake_instrument,
+}
 import tasks
 
 with platereader
@@ -99,6 +101,36 @@ test "whatever calls are lost or late, no table is wrong and no plate is left in
   table = simulate(() => run_script(expected.keys()))
   expect table is none or table == expected
   expect Reader.plate is none
+}
+
+// A place in a block, which is taken modulo its size.
+type Place = u16
+
+test "a block of any size survives a damaged line and some dropped ones" (
+  format: Format,
+  corner: Well,
+  opposite: Well,
+  damaged: Place,
+  dropped: [Place; 3],
+) {
+  var wells = Selection.new(format)
+  wells.add_block(moved_onto(format, corner).name(), moved_onto(format, opposite).name())
+  chosen = wells.wells()
+  Reader.damage_line(chosen[Int(damaged) % chosen.size].name(), times: 2)
+  for place in dropped { Reader.drop_line(chosen[Int(place) % chosen.size].name()) }
+
+  var session = Session.open(Reader.dial(fake_instrument()))
+  session.load(format)
+  started = session.start(wells, :absorbance(450))
+  table = session.collect(take started)
+  expect table.readings.keys() == chosen
+  expect table.readings.all(
+    (well, reading) => reading == :value(Value.units(well.row * 100 + well.column))
+  )
+}
+
+fn moved_onto(format: Format, well: Well) -> Well {
+  Well { row: (well.row - 1) % format.rows + 1, column: (well.column - 1) % format.columns + 1 }
 }
 
 test "scripts that compete for one reader each get their own wells" {
