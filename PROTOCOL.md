@@ -1,5 +1,5 @@
 # The reader's protocol, version 1
-The driver opens a TCP connection, and both sides send lines of ASCII that end in LF or CR LF. Words are separated by one space. None of the reader's lines is longer than 256 bytes.
+The driver opens a TCP connection, and both sides send lines of ASCII that end in LF or CR LF. Words are separated by one space. None of the reader's lines is longer than 256 bytes, not counting its ending.
 
 ## Commands and replies
 Each command gets exactly one reply: `OK VERB` or `ERR VERB CODE`, where VERB is the command's first word. The driver sends nothing more until it has that reply. A refused command changes nothing.

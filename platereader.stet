@@ -71,7 +71,9 @@ const read_bytes = 4096
 pub Tcp is Reader {
   fn dial(self, instrument: grants.Peer) -> Reader.dial uses network {
     connection = instrument.connect() catch e { return :unreachable(e) }
-    lines = streams.LineReader.new(protocol.max_line_bytes)
+
+    // A LineReader's limit counts the line's ending too.
+    lines = streams.LineReader.new(protocol.max_line_bytes + "\r\n".size)
     :connected(:tcp(Socket { connection, lines, unread: [] }))
   }
 

@@ -1,3 +1,5 @@
+import backoff
+import error
 import grants { FakePeer }
 import tls
 
@@ -37,6 +39,16 @@ test "Tcp joins pieces into lines, and skips one that's too long or unfinished" 
   expect lines == ["OK READ", "WELL A1 0.5000", "END 0a1b2c3d"]
 }
 
+test "Tcp passes on a line of 256 bytes, with either ending" {
+  ending = each("\n", "\r\n")
+  longest = "ERR MODE {"X".repeat(247)}"
+  Net.incoming = copy "{longest}{ending}".bytes
+  with Reader = (Tcp {}) {
+    var link = connect()
+    expect Reader.receive(edit link) is :line(line) and line == longest
+  }
+}
+
 test "Tcp says why it couldn't connect" {
   Net.connect.answer_next(:refused(:not_listening))
   with Reader = (Tcp {}) {
@@ -63,4 +75,61 @@ test "a session over Tcp notices that its command couldn't be written" {
   }
 
   expect Net.open == 0
+}
+
+test "a session over Tcp hangs up if its command's write is overdue" {
+  Net.write.answer_next(each(:timed_out, :canceled))
+  with Reader = (Tcp {}) {
+    expect Session.open(Reader.dial(instrument())) fails :stalled
+  }
+
+  expect Net.read never called and Net.open == 0
+}
+
+test "a session over Tcp notices a read that broke" {
+  Net.incoming = copy "OK HELLO\n".bytes
+  Net.read.answer_next(each(:closed, :malformed))
+  with Reader = (Tcp {}) {
+    expect Session.open(Reader.dial(instrument())) fails :disconnected
+  }
+
+  expect Net.open == 0
+}
+
+test "Tcp tells its connections apart" {
+  with Reader = (Tcp {}) {
+    first = connect()
+    second = connect()
+    expect first.id() != second.id()
+  }
+}
+
+test "a read over Tcp recovers a line that was damaged into bytes that aren't text" {
+  Net.later_replies = [
+    copy "OK HELLO\nOK LOAD\nOK MODE\nOK READ\n".bytes,
+    concat(["WELL A1 0.5", [0xff, 0x00], "0\nEND 3500c2c2\n"]),
+    copy "OK RESEND\nWELL A1 0.5000\nEND 3500c2c2\nOK EJECT\n".bytes,
+  ]
+  var wells = Selection.new(:wells_96)
+  wells.add("A1")
+  with Reader = (Tcp {}) {
+    var session = Session.open(Reader.dial(instrument()))
+    session.load(:wells_96)
+    started = session.start(wells, :absorbance(450))
+    expect session.collect(take started).get("A1") == :value(0.5)
+  }
+
+  expect Net.sent.utf8_lossy() == "HELLO 1\nLOAD 96\nMODE ABS 450\nREAD A1\nRESEND A1\nEJECT\n"
+}
+
+test "a command over Tcp counts as a side effect, so that a caller's retry doesn't repeat it" {
+  with Reader = (Tcp {}) {
+    link = connect()
+    backoff.retry(() => {
+      _ = Reader.send(link, "LOAD 96")
+      fail error.new(503, "try again")
+    }) catch _ {}
+  }
+
+  expect Net.sent.utf8_lossy() == "LOAD 96\n"
 }
