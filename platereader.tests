@@ -96,6 +96,16 @@ test "a session over Tcp notices a read that broke" {
   expect Net.open == 0
 }
 
+test "Tcp doesn't take an interrupted read for a closed connection" {
+  Net.read.answer_next(:canceled)
+  with Reader = (Tcp {}) {
+    var link = connect()
+
+    // This task wasn't canceled itself, so it sees the provider's :canceled as :timed_out.
+    expect Reader.receive(edit link) is :timed_out
+  }
+}
+
 test "Tcp tells its connections apart" {
   with Reader = (Tcp {}) {
     first = connect()

@@ -25,6 +25,7 @@ pub fn Results.get(self, name: Str) -> Reading? fails NoSuchWell {
 // Returns the wells that the reader flagged as over range, in plate order.
 pub fn Results.over_range(self) -> List<Well> {
   claim every well: Well { result.has(well) == (@readings.get(well) is :over_range) }
+  claim if selection.is_in_plate_order(@readings.keys()) { selection.is_in_plate_order(result) }
 
   @readings.keys().filter(well => @readings.get(well) is :over_range)
 }

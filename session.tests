@@ -511,6 +511,25 @@ test "a read that fails says why, even if its abort is refused" {
   expect not session.is_open() and Reader.plate is none
 }
 
+// Never takes a command, like a reader that has stopped reading from its connection.
+type Clog {}
+
+Clog is Reader {
+  forward dial, receive, hang_up
+
+  fn send(self, _link: Link, _line: Str) -> Reader.send {
+    if tasks.sleep(24h) is :woke { :closed } else { :timed_out }
+  }
+}
+
+test "a command that can't be sent is given up after `timeout`" {
+  var session = loaded(options: Options { timeout: 2s })
+  began = Clock.monotonic()
+  with Reader = (Clog {}) { expect session.eject() fails :stalled }
+  expect 2s <= Clock.monotonic() - began < 3s
+  expect not session.is_open() and Reader.plate is none
+}
+
 // Repeats one line every second, in place of whatever the reader sends.
 type Babbler { line: Text }
 
