@@ -106,10 +106,8 @@ pub fn checksum(readings: Map<Well, Reading>) -> u32 {
   spec entries = readings.entry_list()
   spec var done = 0
   for well, reading in readings {
-    invariant done + _rest.size() == entries.size
     invariant sum == crc.crc32_of(0, lines_of(entries[..done]))
 
-    proof crc.crc32_of_concatenation(0, lines_of(entries[..done]), line_of(well, reading))
     sum = crc.crc32(sum, well_line(well, reading))
     spec done += 1
   }

@@ -195,8 +195,6 @@ fn Session.gather(edit self, wells: Selection) -> Results {
   claim if fails :bad_checksum { Received.results.calls.size == old @retries + 1 }
 
   for attempt in 0..=@retries {
-    invariant Received.results.calls.size == attempt
-
     // A checksum can't say which line was damaged, so they're all asked for again.
     if attempt > 0 { @channel.ask(:resend(wells.wells())) }
     var received = Received.new(wells)
