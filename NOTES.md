@@ -25,5 +25,6 @@
 - Between starting a read and ending it, the session's other commands fail with `:read_in_progress`.
 - Missing lines are asked for when the checksum's line arrives, or after `timeout` without a useful line. The read fails with `:incomplete` after `retries` requests in a row that bring none of them.
 - If the checksum doesn't match, the whole read is asked for again, up to `retries` times. A read that fails gives no partial table.
-- If a reply is overdue, or the task is canceled while it waits for one, the session is closed for good. A task that's canceled while it waits for a read's lines still aborts the read.
+- If a reply is overdue, or the task is canceled while it waits for one, the session is closed for good. A task that's canceled while it waits for a read's lines still aborts the read, and its session stays open if the reader agrees.
+- A session is also closed for good if its connection is lost, or if the reader refuses an abort.
 - If a read worked but its plate couldn't be ejected, `collect` hangs up and fails with `:not_ejected`, which holds the results.
