@@ -58,7 +58,14 @@ pub fn Channel.ask(edit self, command: Command) fails Error {
     succeeds
   }
 
-  // Only a refusal leaves the channel open after a failure, and it's reported by the reader's code.
+  // A refusal is the one failure that leaves the channel open, and is reported by the reader's
+  // code.
+  claim if last Reader.receive returned :line(text)
+      and protocol.parse_line(text) is some(:refused(verb, _))
+      and verb == command.verb() {
+    @is_open()
+  }
+
   claim if fails error {
     if @is_open() {
       last Reader.receive returned :line(text)
