@@ -460,6 +460,31 @@ test "a dial that's late, canceled or broken says which" {
   expect open() fails :disconnected
 }
 
+// Never connects, like a reader that's switched off. As with Tcp, the dial gives the same answer
+// whether its own 10 s ran out or its caller's time did.
+type BlackHole {}
+
+BlackHole is Reader {
+  forward send, receive, hang_up
+
+  fn dial(self, _instrument: grants.Peer) -> Reader.dial {
+    _ = tasks.sleep(10s)
+    :unreachable(:timed_out)
+  }
+}
+
+test "an unanswered dial is blamed on the reader only if the script was still waiting" {
+  with Reader = (BlackHole {}) {
+    expect open() fails :unreachable(:timed_out)
+    expect tasks.limit_waits(1s, () => open()) fails :canceled
+  }
+}
+
+test "a dial that was canceled while it connected isn't blamed on the reader" {
+  Reader.dial.answer_next(:unreachable(:canceled))
+  expect open() fails :canceled
+}
+
 // Garbles each command that has this verb, so that the reader refuses it with SYNTAX.
 type Garbler { verb: Text }
 
