@@ -1,8 +1,9 @@
 // Reads under generated and simulated faults, through the names that a user sees. The fake itself
 // fails any test in which a command is sent while another awaits its reply.
 
+import grants
 import platereader {
-  Format, Reader, Reading, Results, Selection, Session, Value, Well, fake_instrument,
+  Format, Link, Reader, Reading, Results, Selection, Session, Value, Well, fake_instrument,
 }
 import tasks
 
@@ -146,5 +147,64 @@ test "scripts that compete for one reader each get their own wells" {
   }))
 
   expect tables == expected.map((name, reading) => Map.of_pairs([(name, reading)]))
+  expect Reader.plate is none
+}
+
+// Passes on so many waits, and then sits out each one until it's interrupted.
+type Freezer { waits_left: Int }
+
+fn Freezer.freezes(edit self) -> Bool {
+  @waits_left -= 1
+  @waits_left < 0 and tasks.sleep(24h) is not :woke
+}
+
+Freezer is Reader {
+  forward hang_up
+
+  // Tcp reports an interrupted dial in one of these ways.
+  fn dial(edit self, instrument: grants.Peer) -> Reader.dial {
+    if not @freezes() { return Reader.dial(instrument) }
+    :unreachable(if tasks.cancel_reason() is :timed_out { :timed_out } else { :canceled })
+  }
+
+  fn send(edit self, link: Link, line: Str) -> Reader.send {
+    if @freezes() { :canceled } else { Reader.send(link, line) }
+  }
+
+  fn receive(edit self, edit link: Link) -> Reader.receive {
+    if @freezes() { :canceled } else { Reader.receive(edit link) }
+  }
+}
+
+// Returns how a script ends if the reader freezes after so many waits.
+fn frozen_script(waits: Int) -> Text {
+  with Reader = (Freezer { waits_left: waits }) {
+    {
+      var session = Session.open(Reader.dial(fake_instrument()))
+      _ = read_plate(edit session, ["A1"])
+      "finished"
+    } catch e {
+      match e {
+        platereader.Error(:canceled) => "canceled"
+        platereader.Error(:not_ejected(_)) => "not ejected"
+        else => "{e}"
+      }
+    }
+  }
+}
+
+test "whichever wait a script is stopped in, the reader isn't blamed and the plate comes out" {
+  Reader.drop_line("A1")
+
+  // The read is in hand after 13 waits, from the dial to the resent line, and is ejected after 15.
+  waits = each(0..=15)
+  ending = if each(true, false) {
+    tasks.limit_waits(1s, () => frozen_script(waits))
+  } else {
+    tasks.race(() => frozen_script(waits), () => tasks.sleep(1s)).0
+  }
+
+  expect ending
+    == if waits < 13 { "canceled" } else if waits < 15 { "not ejected" } else { "finished" }
   expect Reader.plate is none
 }
