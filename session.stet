@@ -36,9 +36,11 @@ pub fn Session.open(take dialed: Reader.dial, options: Options = Options {}) -> 
 
   link = match take dialed {
     :connected(link) => link
-    :unreachable(reason) => fail Error.unreachable(reason)
+    :canceled | :unreachable(:canceled) => fail Error.canceled
+    // The script's own deadline looks like any other timeout.
+    :timed_out | :unreachable(:timed_out) if tasks.is_canceled() => fail Error.canceled
     :timed_out => fail Error.unreachable(:timed_out)
-    :canceled => fail Error.canceled
+    :unreachable(reason) => fail Error.unreachable(reason)
     :malformed => fail Error.disconnected
   }
 
