@@ -418,6 +418,15 @@ test "an open lid is reported even if the line that said so never came" {
   expect commands_after_read() == ["RESEND A1 A2 A3", "ABORT"]
 }
 
+test "an open lid is reported even if the line that said so was damaged" {
+  var session = loaded(options: Options { retries: each(0, 3) })
+  started = session.start(block("A1", "A3"), :absorbance(450))
+  Reader.open_lid()
+  Reader.receive.answer_next(:line("FAULT LID_OPEM"))
+  expect session.collect(take started) fails :lid_open
+  expect session.is_open() and Reader.plate is none
+}
+
 test "a read outlasts a short stall" {
   Reader.stall_after("A1", 45s)
   var session = loaded()
