@@ -141,6 +141,9 @@ pub fn Session.collect(edit self, take started: Read) -> Results fails Error use
   claim if succeeds { is_sound(result, requested) }
   claim if fails :not_ejected(table) { is_sound(table, requested) }
 
+  // A code that it reports came in a reply, since a stream's lines may be damaged.
+  claim if fails :refused(code) { was_refused_with(code) }
+
   // However it ends, the reader has agreed to eject the plate, or else the driver has hung up.
   claim if @is_open() {
     Channel.ask(command: :eject) returned _ or Channel.ask(command: :abort) returned _
@@ -191,6 +194,7 @@ fn Session.idle_plate(self) -> Format? {
 
 fn Session.gather(edit self, wells: Selection) -> Results {
   claim if succeeds { is_sound(result, wells) }
+  claim if fails :refused(code) { was_refused_with(code) }
 
   // It gives up on the checksum after the first try and all of the retries, and no sooner.
   claim Received.results.calls.size <= old @retries + 1
@@ -217,6 +221,7 @@ fn Session.fill_gaps(edit self, edit received: Received) {
   claim identical(received.requested, old received.requested)
   claim only_adds_what_arrived(old received, received)
   claim never fails :bad_checksum
+  claim if fails :refused(code) { was_refused_with(code) }
   claim if succeeds { received.lines_missing() == 0 }
   claim if fails :incomplete(missing) {
     received.lines_missing() > 0 and missing == received.missing_wells()
@@ -239,6 +244,7 @@ fn Session.receive_stream(edit self, edit received: Received) {
   claim identical(received.requested, old received.requested)
   claim only_adds_what_arrived(old received, received)
   claim never fails :bad_checksum
+  claim if fails :refused(code) { was_refused_with(code) }
 
   while received.lines_missing() > 0 {
     invariant only_adds_what_arrived(old received, received)
@@ -282,4 +288,10 @@ spec fn only_adds_what_arrived(before: Received, after: Received) -> Bool {
 
 spec fn has_arrived(line: protocol.Line) -> Bool {
   any Reader.receive returned :line(text) { protocol.parse_line(text) == line }
+}
+
+spec fn was_refused_with(code: Str) -> Bool {
+  any Reader.receive returned :line(text) {
+    protocol.parse_line(text) is some(:refused(_, given)) and given == code
+  }
 }
