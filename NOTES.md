@@ -22,9 +22,11 @@
 - A selection has to be for the format of the plate that's loaded.
 - The driver only requires that a wavelength is positive and a gain isn't negative. The reader refuses what it can't do, and the fake accepts everything.
 - If the reader refuses to start a read, as with its lid open, the plate stays in and the script may try again. If the lid opens during a read, the read fails and is aborted.
+- If a read breaks off for a reason other than the lid, the driver asks the reader to confirm the code, since its line may have been damaged. If the reader has no such fault, the read goes on.
 - Between starting a read and ending it, the session's other commands fail with `:read_in_progress`.
 - Missing lines are asked for when the checksum's line arrives, or after `timeout` without a useful line. The read fails with `:incomplete` after `retries` requests in a row that bring none of them.
 - If the checksum doesn't match, the whole read is asked for again, up to `retries` times. A read that fails gives no partial table.
 - If a reply is overdue, or the task is canceled while it waits for one, the session is closed for good. A task that's canceled while it waits for a read's lines still aborts the read, and its session stays open if the reader agrees.
+- A script that's canceled or runs past its own deadline while it dials gets `:canceled`, and not `:unreachable`.
 - A session is also closed for good if its connection is lost, or if the reader refuses an abort.
 - If a read worked but its plate couldn't be ejected, `collect` hangs up and fails with `:not_ejected`, which holds the results.

@@ -250,7 +250,15 @@ fn Session.receive_stream(edit self, edit received: Received) {
     invariant only_adds_what_arrived(old received, received)
 
     line = @channel.listen(line => received.needs(line) or line is :end(_) | :fault(_)) else return
-    if line is :fault(code) { fail errors.from_code(code) }
+    if line is :fault(code) {
+      if errors.from_code(code) is :lid_open { fail Error.lid_open }
+
+      // A code that the driver doesn't know may be a damaged one. If the read has really broken
+      // off, this is refused with the true code.
+      @channel.ask(:resend([]))
+      return
+    }
+
     received.add(line)
     if line is :end(_) { return }
   }

@@ -427,6 +427,44 @@ test "an open lid is reported even if the line that said so was damaged" {
   expect session.is_open() and Reader.plate is none
 }
 
+test "a read that breaks off for some other reason fails with the reader's code" {
+  var session = loaded(options: Options { retries: each(0, 3) })
+  started = session.start(block("A1", "A3"), :absorbance(450))
+  for line in [each("FAULT LAMP", "FAULT LIMP"), "ERR RESEND LAMP"] {
+    Reader.receive.answer_next(:line(line))
+  }
+
+  // The stub above stands in for the reply to the RESEND, so the fake mustn't get that command.
+  Reader.send.answer_next(:sent)
+  expect session.collect(take started) fails :refused("LAMP")
+  expect session.is_open() and Reader.plate is none
+}
+
+test "a fault that the reader doesn't stand by is taken for noise, and can't hold a read for ever" {
+  var session = loaded()
+  started = session.start(block("A1", "A3"), :absorbance(450))
+  Reader.receive.answer_next(:line("FAULT 0101"))
+  expect describe(session.collect(take started)) == a1_to_a3
+  expect commands_after_read() == ["RESEND", "RESEND A1 A2 A3", "EJECT"]
+
+  session.load(:wells_96)
+  with Reader = (Alarmist {}) {
+    expect session.read_wells(block("A1", "A3")) fails :incomplete(_)
+  }
+}
+
+// Turns each line of a stream into a fault, though the reader has none.
+type Alarmist {}
+
+Alarmist is Reader {
+  forward dial, send, hang_up
+
+  fn receive(self, edit link: Link) -> Reader.receive {
+    answer = Reader.receive(edit link)
+    if answer is :line(line) and not line.starts_with("OK ") { :line("FAULT LAMP") } else { answer }
+  }
+}
+
 test "a read outlasts a short stall" {
   Reader.stall_after("A1", 45s)
   var session = loaded()
