@@ -1,6 +1,7 @@
 // Checks the fake reader itself, since users' tests are only as good as the faults that it injects.
 
-import platereader { Reader, Selection, Session, fake_instrument }
+import platereader { Link, Reader, Selection, Session, fake_instrument }
+import tasks
 
 with platereader
 
@@ -11,4 +12,46 @@ test "the lid opens after a well that the reader also stalls after" {
   session.load(:wells_96)
   started = session.start(Selection.whole_plate(:wells_96), :absorbance(450))
   expect session.collect(take started) fails :lid_open
+}
+
+fn dial() -> Link {
+  :connected(link) = take Reader.dial(fake_instrument()) else panic("the fake accepts any dial")
+  link
+}
+
+// Returns the next line, or none if there's none for an hour.
+fn next_line(edit link: Link) -> Text? {
+  :line(line) = tasks.limit_waits(1h, () => Reader.receive(edit link)) else return none
+  line
+}
+
+type Fault = drop | damage | open_lid | stall
+
+test "each fault that's set for a well happens, whatever others are set for it" (
+  faults: List<Fault>,
+) {
+  for fault in faults {
+    match fault {
+      :drop => Reader.drop_line("A1")
+      :damage => Reader.damage_line("A1")
+      :open_lid => Reader.open_lid_after("A1")
+      :stall => Reader.stall_after("A1", 10s)
+    }
+  }
+
+  var link = dial()
+  for command in ["HELLO 1", "LOAD 96", "MODE ABS 450", "READ A1 A2"] {
+    expect Reader.send(link, command) is :sent
+    expect next_line(edit link) is some(reply) and reply.starts_with("OK ")
+  }
+
+  began = Clock.monotonic()
+  if not faults.has(:drop) {
+    expect next_line(edit link)
+      == if faults.has(:damage) { "WELL A1 0.0100" } else { "WELL A1 0.0101" }
+  }
+
+  expect next_line(edit link)
+    == if faults.has(:open_lid) { "FAULT LID_OPEN" } else { "WELL A2 0.0102" }
+  expect (Clock.monotonic() - began >= 10s) == faults.has(:stall)
 }
