@@ -28,13 +28,13 @@ pub shared type FakeReader {
   // This is in Sim's time, because users would have to grant Clock to the whole package.
   silent_until_ms: Int = 0,
   // What's to happen once each of these wells has been streamed.
-  mishaps: Map<Well, Mishap> = Map(),
+  lid_opens_after: Set<Well> = Set(),
+  stalls_after: Map<Well, Duration> = Map(),
 }
 
 // A read that's under way: each well's line, and what's left of the latest stream.
 type Run { lines: Map<Well, Text>, stream: Deque<StreamItem> = Deque(), is_spoiled: Bool = false }
 type StreamItem = well(Well) | end | lid_fault
-type Mishap = lid_opens | stalls(Duration)
 
 pub fn FakeReader.new() -> FakeReader { FakeReader {} }
 
@@ -70,7 +70,9 @@ pub fn FakeReader.open_lid(edit self) {
 }
 
 // Opens the lid in the middle of a read, just after this well's line.
-pub fn FakeReader.open_lid_after(edit self, name: Str) { @mishaps[well_named(name)] = :lid_opens }
+pub fn FakeReader.open_lid_after(edit self, name: Str) {
+  _ = @lid_opens_after.add(well_named(name))
+}
 
 pub fn FakeReader.close_lid(edit self) { @is_lid_open = false }
 
@@ -81,7 +83,7 @@ pub fn FakeReader.stall(edit self, duration: Duration = forever) {
 
 // Stalls in the middle of a read, just after this well's line.
 pub fn FakeReader.stall_after(edit self, name: Str, duration: Duration = forever) {
-  @mishaps[well_named(name)] = :stalls(duration)
+  @stalls_after[well_named(name)] = duration
 }
 
 pub FakeReader is Reader {
@@ -241,11 +243,9 @@ fn FakeReader.next_stream_item(edit self) -> StreamItem? {
 // Returns the line that the driver gets for an item, or none if it's dropped.
 fn FakeReader.stream(edit self, item: StreamItem) -> Text? {
   line = (try @run).line_for(item)
-  if item is :well(well) and @mishaps.swap_remove(well) is some(mishap) {
-    match mishap {
-      :lid_opens => @open_lid()
-      :stalls(duration) => @stall(duration)
-    }
+  if item is :well(well) {
+    if @lid_opens_after.swap_remove(well) { @open_lid() }
+    if @stalls_after.swap_remove(well) is some(duration) { @stall(duration) }
   }
 
   if use_one(edit @drops, item) { return none }
