@@ -1,6 +1,6 @@
 // Checks the fake reader itself, since users' tests are only as good as the faults that it injects.
 
-import platereader { Link, Reader, Selection, Session, fake_instrument }
+import platereader { FakeReader, Link, Reader, Selection, Session, fake_instrument }
 import tasks
 
 with platereader
@@ -54,4 +54,16 @@ test "each fault that's set for a well happens, whatever others are set for it" 
   expect next_line(edit link)
     == if faults.has(:open_lid) { "FAULT LID_OPEN" } else { "WELL A2 0.0102" }
   expect (Clock.monotonic() - began >= 10s) == faults.has(:stall)
+}
+
+test "a read doesn't belong to a session on another fake reader" {
+  var session = Session.open(Reader.dial(fake_instrument()))
+  session.load(:wells_96)
+  started = session.start(Selection.whole_plate(:wells_96), :absorbance(450))
+  with Reader = FakeReader.new() {
+    other = Session.open(Reader.dial(fake_instrument())) catch e { panic("{e}") }
+    expect not other.owns(started)
+  }
+
+  session.abort(take started)
 }
