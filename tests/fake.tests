@@ -67,3 +67,18 @@ test "a read doesn't belong to a session on another fake reader" {
 
   session.abort(take started)
 }
+
+type Few = Int where 0 <= it <= 4
+
+test "no two connections have the same id, on one fake reader or several" (dials: [Few; 3]) {
+  var ids = List<platereader.LinkId>()
+  for count in dials {
+    with Reader = FakeReader.new() {
+      for _ in 0..count {
+        id = dial().id()
+        expect not ids.has(id)
+        ids.push(id)
+      }
+    }
+  }
+}
