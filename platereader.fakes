@@ -19,7 +19,7 @@ pub shared type FakeReader {
   damage: Map<StreamItem, Int> = Map(),
   // The reply that each open connection has yet to receive.
   replies: Map<Int, Text> = Map(),
-  connections_dialed: Int = 0,
+  latest_connection: Int,
   open_connections: Set<Int> = Set(),
   session: Int? = none,
   has_mode: Bool = false,
@@ -36,7 +36,10 @@ pub shared type FakeReader {
 type Run { lines: Map<Well, Text>, stream: Deque<StreamItem> = Deque(), is_spoiled: Bool = false }
 type StreamItem = well(Well) | end | lid_fault
 
-pub fn FakeReader.new() -> FakeReader { FakeReader {} }
+pub fn FakeReader.new() -> FakeReader {
+  // Fakes know nothing of each other, so each numbers its connections from a random start.
+  FakeReader { latest_connection: Sim.below(1 << 60) }
+}
 
 // Returns an instrument for a test to dial. The fake answers at any address.
 pub fn fake_instrument() -> grants.Peer { grants.fake_peer() }
@@ -89,9 +92,9 @@ pub fn FakeReader.stall_after(edit self, name: Str, duration: Duration = forever
 pub FakeReader is Reader {
   fn dial(edit self, _instrument: grants.Peer) -> Reader.dial {
     if sim.should_fail("dial") { return :unreachable(:refused(:not_listening)) }
-    @connections_dialed += 1
-    _ = @open_connections.add(@connections_dialed)
-    :connected(:numbered(@connections_dialed))
+    @latest_connection += 1
+    _ = @open_connections.add(@latest_connection)
+    :connected(:numbered(@latest_connection))
   }
 
   fn send(edit self, link: Link, line: Str) -> Reader.send {
