@@ -53,6 +53,17 @@ pub fn Command.line(self) -> Text {
   // A line break would make it two commands, and the second wouldn't wait for the first's reply.
   claim not result.bytes.has('\n') and not result.bytes.has('\r')
 
+  // The commands that move the plate or start a read are spelled as in PROTOCOL.md.
+  claim match self {
+    :load(:wells_96) => result == "LOAD 96"
+    :load(:wells_384) => result == "LOAD 384"
+    :load(:wells_1536) => result == "LOAD 1536"
+    :eject => result == "EJECT"
+    :abort => result == "ABORT"
+    :read(_) => @verb() == "READ"
+    :hello | :mode(_) | :resend(_) => true
+  }
+
   // A request for wells names each of them, however many there are.
   claim if self is :read(wells) | :resend(wells) {
     result.bytes == @verb().bytes + wells.flat_map(well => [' '] + plate.printed_name(well))

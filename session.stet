@@ -141,6 +141,9 @@ pub fn Session.collect(edit self, take started: Read) -> Results fails Error use
   claim if succeeds { is_sound(result, requested) }
   claim if fails :not_ejected(table) { is_sound(table, requested) }
 
+  // Once a try has given a table, the script gets one.
+  claim if Received.results returned some(_) { succeeds or fails :not_ejected(_) }
+
   // A code that it reports came in a reply, since a stream's lines may be damaged.
   claim if fails :refused(code) { was_refused_with(code) }
 
@@ -199,6 +202,9 @@ fn Session.gather(edit self, wells: Selection) -> Results {
   // It gives up on the checksum after the first try and all of the retries, and no sooner.
   claim Received.results.calls.size <= old @retries + 1
   claim if fails :bad_checksum { Received.results.calls.size == old @retries + 1 }
+
+  // A try that gives a table is the last.
+  claim if Received.results returned some(_) { succeeds }
 
   for attempt in 0..=@retries {
     // A checksum can't say which line was damaged, so they're all asked for again.
