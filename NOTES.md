@@ -4,6 +4,8 @@
 - **Does collecting eject the plate, or only aborting?** SPEC.md can be read either way. Both do, so a second read of one plate begins by loading it again.
 - **Is a command's reply among the lines that are asked for again?** It isn't: asking would send a command while another still awaits its reply. Only the lines of a read's stream, its wells and its checksum, are asked for again. If a reply doesn't come, the driver hangs up, which makes the reader eject the plate.
 - **Does absorbance have a gain?** It's taken not to, as on most real readers. Only fluorescence has one.
+- **Can the damage to a stream's line include its line ending?** PROTOCOL.md doesn't say. The driver recovers unless it's the last line before a reply, such as `END`. The reply then runs into that line and isn't recognized, so the driver hangs up, and the read fails with `:stalled`, or with `:not_ejected` if it was whole. The alternative is to accept a reply at the end of a damaged line, which would save the read but loosen what counts as a reply.
+- **Should the fake be a separate reader at each address?** It's one reader, so a script that dials two instruments gets `:refused("BUSY")` from the second, unless its test can put each session under its own fake.
 
 ## Rules that must always hold
 1. A well's printed name parses back to the same well, in every format, rows AA to AF included.
