@@ -12,6 +12,7 @@ Each command gets exactly one reply: `OK VERB` or `ERR VERB CODE`, where VERB is
 | `MODE FLUOR 485 528 60` | Sets fluorescence, with its excitation and emission wavelengths and its gain. |
 | `READ A1 A2 AF48` | Starts a read of these wells. After its reply, it streams them. |
 | `RESEND A2` | Stops the stream, replies, and streams these wells of the read. With no wells, it streams just the checksum. |
+| `KEEP` | Ends the read, and leaves the plate in. No line of that read follows its reply. With no read, it's refused with `STATE`. |
 | `EJECT` | Ends the read, if there is one, and ejects the plate. |
 | `ABORT` | Gives up the read and ejects the plate. |
 
@@ -22,7 +23,7 @@ Each command gets exactly one reply: `OK VERB` or `ERR VERB CODE`, where VERB is
 | `STATE` | The command makes no sense now, as with a `READ` before a `LOAD`. |
 | `SYNTAX` | The command wasn't understood. |
 
-A reader may have other codes, as for a wavelength that its lamp can't make.
+A reader may have other codes, as for a wavelength that its lamp can't make. An older reader doesn't know `KEEP`, and refuses it with `SYNTAX`.
 
 ## Streams
 A stream isn't a reply, so a command may be sent during one. Some of its lines may still arrive before that command's reply, but none after it. Any line of a stream may be dropped or damaged.

@@ -20,6 +20,8 @@ pub type Error =
   | bad_checksum
   // The read worked, but the reader didn't confirm the ejection, so the driver hung up.
   | not_ejected(Results)
+  // The read worked, but the reader didn't agree to keep the plate, so the driver hung up.
+  | not_kept(Results)
   // The script asked for something out of turn, and nothing was sent.
   | no_plate
   | plate_already_loaded
@@ -42,6 +44,7 @@ pub Error is Shown {
       }
       :bad_checksum => "the read's values didn't match its checksum"
       :not_ejected(_) => "the read finished, but the plate may still be in the reader"
+      :not_kept(_) => "the read finished, but the plate couldn't be kept in the reader"
       :no_plate => "no plate is loaded"
       :plate_already_loaded => "a plate is already loaded"
       :wrong_format(loaded, selected) => "the plate has {loaded.well_count()} wells, but the selection is for {selected.well_count()}"

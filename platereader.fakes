@@ -176,6 +176,10 @@ fn FakeReader.obey(edit self, connection: Int, words: [Str]) -> Text? {
     ["MODE", "ABS", _] | ["MODE", "FLUOR", _, _, _] => @has_mode = true
     ["READ", ..] => return @start_run(words[1..])
     ["RESEND", ..] => return @resend(words[1..])
+    ["KEEP"] => {
+      if @run is none { return "STATE" }
+      @run = none
+    }
     ["EJECT"] | ["ABORT"] => {
       if @plate is none { return "STATE" }
       @eject()

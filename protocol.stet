@@ -24,6 +24,7 @@ pub type Command =
   | mode(Measurement)
   | read(List<Well>)
   | resend(List<Well>)
+  | keep
   | eject
   | abort
 
@@ -43,6 +44,7 @@ pub fn Command.verb(self) -> Text {
     :mode(_) => "MODE"
     :read(_) => "READ"
     :resend(_) => "RESEND"
+    :keep => "KEEP"
     :eject => "EJECT"
     :abort => "ABORT"
   }
@@ -53,11 +55,12 @@ pub fn Command.line(self) -> Text {
   // A line break would make it two commands, and the second wouldn't wait for the first's reply.
   claim not result.bytes.has('\n') and not result.bytes.has('\r')
 
-  // The commands that move the plate or start a read are spelled as in PROTOCOL.md.
+  // The commands that move the plate, or start or end a read, are spelled as in PROTOCOL.md.
   claim match self {
     :load(:wells_96) => result == "LOAD 96"
     :load(:wells_384) => result == "LOAD 384"
     :load(:wells_1536) => result == "LOAD 1536"
+    :keep => result == "KEEP"
     :eject => result == "EJECT"
     :abort => result == "ABORT"
     :read(_) => @verb() == "READ"
@@ -75,7 +78,7 @@ pub fn Command.line(self) -> Text {
     :mode(:absorbance(wavelength)) => " ABS {wavelength}"
     :mode(:fluorescence(excitation, emission, gain)) => " FLUOR {excitation} {emission} {gain}"
     :read(wells) | :resend(wells) => wells.map(well => " {well}").join("")
-    :eject | :abort => ""
+    :keep | :eject | :abort => ""
   }
 
   @verb() + arguments

@@ -10,6 +10,7 @@ test Command.line {
   :read([a1, af48])       => "READ A1 AF48"
   :resend([a2])           => "RESEND A2"
   :resend([])             => "RESEND"
+  :keep                   => "KEEP"
   :eject                  => "EJECT"
   :abort                  => "ABORT"
 }

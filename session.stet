@@ -127,8 +127,10 @@ pub fn Session.start(edit self, wells: Selection, measurement: Measurement) -> R
   Read { link: @link, wells }
 }
 
-// Waits for a read's results, and ejects the plate. A read that fails is aborted.
-pub fn Session.collect(edit self, take started: Read) -> Results fails Error uses Reader, tasks {
+// Waits for a read's results, and ejects the plate unless it's to be kept for another read. A read
+// that fails is aborted, which always ejects it.
+pub fn Session.collect(edit self, take started: Read, keep_plate: Bool = false) -> Results
+    fails Error uses Reader, tasks {
   require @owns(started)
 
   // The table has every well that was requested, and no other.
@@ -139,21 +141,29 @@ pub fn Session.collect(edit self, take started: Read) -> Results fails Error use
 
   // Each of its values came from the reader, and so did a checksum that matches them all.
   claim if succeeds { is_sound(result, requested) }
-  claim if fails :not_ejected(table) { is_sound(table, requested) }
+  claim if fails :not_ejected(table) | :not_kept(table) { is_sound(table, requested) }
 
   // Once a try has given a table, the script gets one.
-  claim if Received.results returned some(_) { succeeds or fails :not_ejected(_) }
+  claim if Received.results returned some(_) { succeeds or fails :not_ejected(_) | :not_kept(_) }
 
   // A code that it reports came in a reply, since a stream's lines may be damaged.
   claim if fails :refused(code) { was_refused_with(code) }
 
-  // However it ends, the reader has agreed to eject the plate, or else the driver has hung up.
-  claim if @is_open() {
-    Channel.ask(command: :eject) returned _ or Channel.ask(command: :abort) returned _
+  // The plate stays in only if the script asked for that, and the read worked. However else it
+  // ends, the reader has agreed to eject the plate, or else the driver has hung up.
+  claim if succeeds and keep_plate {
+    @is_ready(:loaded(requested.format)) and Channel.ask(command: :keep) returned _
+  } else {
+    @tray == :empty and (not @is_open() or has_agreed_to_eject())
   }
 
-  claim @tray == :empty
-  claim if fails :stalled | :disconnected | :not_ejected(_) { not @is_open() }
+  claim before Channel.ask(_, command) {
+    command != if keep_plate { :eject } else { :keep }
+  }
+
+  claim if fails :not_kept(_) { keep_plate }
+  claim if fails :not_ejected(_) { not keep_plate }
+  claim if fails :stalled | :disconnected | :not_ejected(_) | :not_kept(_) { not @is_open() }
 
   Read { wells, .. } = take started
   table = @gather(wells) catch e {
@@ -162,7 +172,13 @@ pub fn Session.collect(edit self, take started: Read) -> Results fails Error use
     fail e
   }
 
-  @end_read(:eject) catch _ { fail Error.not_ejected(table) }
+  if keep_plate {
+    @end_read(:keep) catch _ { fail Error.not_kept(table) }
+    @tray = :loaded(wells.format)
+  } else {
+    @end_read(:eject) catch _ { fail Error.not_ejected(table) }
+  }
+
   table
 }
 
@@ -270,8 +286,8 @@ fn Session.receive_stream(edit self, edit received: Received) {
   }
 }
 
-// Ejects the plate, even in a task that's been canceled. If the reader doesn't agree to, hanging up
-// is the only way left.
+// Ends a read, even in a task that's been canceled. If the reader doesn't agree to, hanging up is
+// the only way left.
 fn Session.end_read(edit self, command: protocol.Command) {
   @tray = :empty
   as_cleanup(() => @channel.ask(command)) catch e {
@@ -302,6 +318,10 @@ spec fn only_adds_what_arrived(before: Received, after: Received) -> Bool {
 
 spec fn has_arrived(line: protocol.Line) -> Bool {
   any Reader.receive returned :line(text) { protocol.parse_line(text) == line }
+}
+
+spec fn has_agreed_to_eject() -> Bool {
+  Channel.ask(command: :eject) returned _ or Channel.ask(command: :abort) returned _
 }
 
 spec fn was_refused_with(code: Str) -> Bool {

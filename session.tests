@@ -93,9 +93,9 @@ fn block(corner: Str, opposite: Str) -> Selection {
   wells
 }
 
-fn Session.read_wells(edit self, wells: Selection) -> Results {
+fn Session.read_wells(edit self, wells: Selection, keep_plate: Bool = false) -> Results {
   started = @start(wells, :absorbance(450))
-  @collect(take started)
+  @collect(take started, keep_plate)
 }
 
 fn describe(table: Results) -> Text {
@@ -618,4 +618,46 @@ test "a reader that never stops talking doesn't hold a read for ever" {
   var session = loaded()
   started = session.start(block("A1", "A3"), :absorbance(450))
   with Reader = (Babbler { line }) { expect session.collect(take started) fails :stalled }
+}
+
+test "a plate that's kept can be read again, and then ejected" {
+  var session = loaded()
+  expect describe(session.read_wells(block("A1", "A3"), keep_plate: true)) == a1_to_a3
+  expect describe(session.read_wells(block("B7", "B7"), keep_plate: true)) == "B7=0.0207"
+  expect Reader.plate == :wells_96
+  session.eject()
+  expect commands_after_read() == ["KEEP", "MODE ABS 450", "READ B7", "KEEP", "EJECT"]
+  expect Reader.plate is none
+}
+
+test "a read that fails ejects a plate that was to be kept" {
+  Reader.open_lid_after("A2")
+  var session = loaded()
+  expect session.read_wells(block("A1", "A3"), keep_plate: true) fails :lid_open
+  expect commands_after_read() == ["ABORT"] and Reader.plate is none
+  expect session.eject() fails :no_plate
+}
+
+test "a line that comes before the reply to KEEP isn't taken for one of the next read" {
+  var session = loaded()
+  started = session.start(block("A1", "A1"), :absorbance(450))
+  for line in ["WELL A1 0.5000", "END 3500c2c2", "WELL A1 0.5000", "END 3500c2c2"] {
+    Reader.receive.answer_next(:line(line))
+  }
+
+  expect describe(session.collect(take started, keep_plate: true)) == "A1=0.5000"
+  expect describe(session.read_wells(block("A1", "A1"))) == "A1=0.0101"
+}
+
+test "the results aren't lost if KEEP is refused or unanswered, and the plate comes out" {
+  var session = loaded()
+  started = session.start(block("A1", "A1"), :absorbance(450))
+  for line in ["WELL A1 0.5000", "END 3500c2c2"] { Reader.receive.answer_next(:line(line)) }
+  Reader.receive.answer_next(each(:line("ERR KEEP SYNTAX"), :timed_out, :closed))
+  expect session.collect(take started, keep_plate: true) fails error
+    and error is :not_kept(table)
+    and describe(table) == "A1=0.5000"
+    and "{error}" == "the read finished, but the plate couldn't be kept in the reader"
+  expect commands_after_read() == ["KEEP"]
+  expect not session.is_open() and Reader.plate is none
 }

@@ -25,6 +25,30 @@ fn next_line(edit link: Link) -> Text? {
   line
 }
 
+fn ask(edit link: Link, command: Str) -> Text? {
+  expect Reader.send(link, command) is :sent
+  next_line(edit link)
+}
+
+fn dial_and_load() -> Link {
+  var link = dial()
+  for command in ["HELLO 1", "LOAD 96", "MODE ABS 450"] {
+    expect ask(edit link, command) is some(reply) and reply.starts_with("OK ")
+  }
+
+  link
+}
+
+test "KEEP needs a read, ends its stream, and leaves the plate in" {
+  var link = dial_and_load()
+  expect ask(edit link, "KEEP") == "ERR KEEP STATE"
+  expect ask(edit link, "READ A1 A2") == "OK READ"
+  expect ask(edit link, "KEEP") == "OK KEEP"
+  expect next_line(edit link) is none and Reader.plate == :wells_96
+  expect ask(edit link, "RESEND A1") == "ERR RESEND STATE"
+  expect ask(edit link, "KEEP") == "ERR KEEP STATE"
+}
+
 type Fault = drop | damage | open_lid | stall
 
 test "each fault that's set for a well happens, whatever others are set for it" (

@@ -6,7 +6,7 @@ import platereader {
 
 with platereader
 
-type Ending = collect | abort
+type Ending = collect | keep | abort
 
 type Step =
   | load(Format)
@@ -36,8 +36,13 @@ fn Model.apply(edit self, step: Step) -> Error? {
       if loaded != selected { return :wrong_format(loaded, selected) }
       @commands.append(["MODE ABS {wavelength}", "READ A1 H12"])
       if @is_lid_open { return :lid_open }
-      @commands.push(if ending is :collect { "EJECT" } else { "ABORT" })
-      @plate = none
+      @commands.push(match ending {
+        :collect => "EJECT"
+        :keep => "KEEP"
+        :abort => "ABORT"
+      })
+
+      if ending is not :keep { @plate = none }
     }
     :open_lid => @is_lid_open = true
     :close_lid => @is_lid_open = false
@@ -58,8 +63,8 @@ fn perform(edit session: Session, step: Step) {
 
       started = session.start(wells, :absorbance(wavelength))
       match ending {
-        :collect => {
-          table = session.collect(take started)
+        :collect | :keep => {
+          table = session.collect(take started, keep_plate: ending is :keep)
           expect table.format == format
           expect table.readings.values() == [:value(0.0101), :value(0.0812)]
         }
