@@ -13,7 +13,11 @@ pub shared type FakeReader {
   pub readonly commands: List<Text> = [],
   // The format of the plate that's inside, if there is one.
   pub readonly plate: Format? = none,
-  readings: Map<Well, Reading> = Map(),
+  // What each well has yet to read, for one mode or for any. A list's last reading is never
+  // removed.
+  readings: Map<(Well, Mode?), Deque<Reading>> = Map(),
+  // The code that each of these modes is refused with.
+  refusals: Map<Mode, Text> = Map(),
   // How many more times each of these lines is to be dropped, or damaged.
   drops: Map<StreamItem, Int> = Map(),
   damage: Map<StreamItem, Int> = Map(),
@@ -22,7 +26,7 @@ pub shared type FakeReader {
   latest_connection: Int,
   open_connections: Set<Int> = Set(),
   session: Int? = none,
-  has_mode: Bool = false,
+  mode: Mode? = none,
   run: Run? = none,
   is_lid_open: Bool = false,
   // This is in Sim's time, because users would have to grant Clock to the whole package.
@@ -31,6 +35,9 @@ pub shared type FakeReader {
   lid_opens_after: Set<Well> = Set(),
   stalls_after: Map<Well, Duration> = Map(),
 }
+
+// A measurement as the reader sees it, which is the words that follow MODE.
+type Mode = Text
 
 // A read that's under way: each well's line, and what's left of the latest stream.
 type Run { lines: Map<Well, Text>, stream: Deque<StreamItem> = Deque(), is_spoiled: Bool = false }
@@ -46,7 +53,29 @@ pub fn fake_instrument() -> grants.Peer { grants.fake_peer() }
 
 // Sets what a well reads. Any other well reads as its row and column, so B7 reads 0.0207.
 pub fn FakeReader.set_reading(edit self, name: Str, reading: Reading) {
-  @readings[well_named(name)] = reading
+  @set_readings(name, [reading])
+}
+
+// Sets what a well reads in each of its reads from now on. The last reading repeats. A list for one
+// measurement outranks a list for any.
+pub fn FakeReader.set_readings(
+  edit self,
+  name: Str,
+  readings: [Reading],
+  measurement: Measurement? = none,
+) {
+  require not readings.is_empty()
+
+  var remaining = Deque<Reading>()
+  for reading in readings { remaining.push_back(reading) }
+  @readings[(well_named(name), measurement.map(mode_of))] = remaining
+}
+
+// Refuses a measurement from now on, with a code of one word, such as "RANGE".
+pub fn FakeReader.refuse_measurement(edit self, measurement: Measurement, code: Str) {
+  require code.words().count() == 1
+
+  @refusals[mode_of(measurement)] = code
 }
 
 // Drops a well's line the next so many times that it's due.
@@ -142,7 +171,7 @@ fn FakeReader.disconnect(edit self, connection: Int) {
   _ = @open_connections.swap_remove(connection)
   if @session == connection {
     @session = none
-    @has_mode = false
+    @mode = none
     @eject()
   }
 }
@@ -154,6 +183,13 @@ fn number_of(link: LinkId) -> Int {
 
 fn well_named(name: Str) -> Well {
   Format.wells_1536.well(name) catch e { panic("{e}") }
+}
+
+fn mode_of(measurement: Measurement) -> Mode {
+  match measurement {
+    :absorbance(wavelength) => "ABS {wavelength}"
+    :fluorescence(excitation, emission, gain) => "FLUOR {excitation} {emission} {gain}"
+  }
 }
 
 // Carries out a command, or returns the code that it's refused with.
@@ -173,7 +209,11 @@ fn FakeReader.obey(edit self, connection: Int, words: [Str]) -> Text? {
       if @is_lid_open { return "LID_OPEN" }
       @plate = format
     }
-    ["MODE", "ABS", _] | ["MODE", "FLUOR", _, _, _] => @has_mode = true
+    ["MODE", "ABS", _] | ["MODE", "FLUOR", _, _, _] => {
+      mode = words[1..].join(" ")
+      if @refusals.get(mode) is some(code) { return code }
+      @mode = mode
+    }
     ["READ", ..] => return @start_run(words[1..])
     ["RESEND", ..] => return @resend(words[1..])
     ["KEEP"] => {
@@ -197,13 +237,20 @@ fn FakeReader.eject(edit self) {
 
 fn FakeReader.start_run(edit self, names: [Str]) -> Text? {
   format = @plate else return "STATE"
-  if not @has_mode or @run is not none { return "STATE" }
+  mode = @mode else return "STATE"
+  if @run is not none { return "STATE" }
   if @is_lid_open { return "LID_OPEN" }
-  var run = Run { lines: Map() }
+
+  // Every name is checked first, since a read that's refused mustn't use up a reading.
+  var wells = Set<Well>()
   for name in names {
     well = format.well(name) catch _ { return "SYNTAX" }
-    run.lines[well] = match @readings.get(well)
-        else :value(Value.units(well.row * 100 + well.column)) {
+    _ = wells.add(well)
+  }
+
+  var run = Run { lines: Map() }
+  for well in wells {
+    run.lines[well] = match @measure(well, mode) {
       :value(value) => "WELL {well} {value}"
       :over_range => "WELL {well} OVER"
     }
@@ -212,6 +259,17 @@ fn FakeReader.start_run(edit self, names: [Str]) -> Text? {
   run.start_stream(run.lines.keys())
   @run = run
   none
+}
+
+fn FakeReader.measure(edit self, well: Well, mode: Mode) -> Reading {
+  @next_reading(well, mode)
+    else @next_reading(well, none)
+    else :value(Value.units(well.row * 100 + well.column))
+}
+
+fn FakeReader.next_reading(edit self, well: Well, mode: Mode?) -> Reading? {
+  edit remaining = try @readings.get((well, mode))
+  if remaining.size > 1 { remaining.pop_front() } else { remaining.first() }
 }
 
 fn FakeReader.resend(edit self, names: [Str]) -> Text? {

@@ -661,3 +661,36 @@ test "the results aren't lost if KEEP is refused or unanswered, and the plate co
   expect commands_after_read() == ["KEEP"]
   expect not session.is_open() and Reader.plate is none
 }
+
+test "a plate is read at two wavelengths on one load" {
+  Reader.set_readings("A1", [:value(1.2)], :absorbance(450))
+  Reader.set_readings("A1", [:value(0.05)], :absorbance(620))
+  var session = loaded()
+  first = session.start(block("A1", "A1"), :absorbance(450))
+  expect describe(session.collect(take first, keep_plate: true)) == "A1=1.2000"
+  second = session.start(block("A1", "A1"), :absorbance(620))
+  expect describe(session.collect(take second)) == "A1=0.0500"
+  expect Reader.commands
+    == ["HELLO 1", "LOAD 96", "MODE ABS 450", "READ A1", "KEEP", "MODE ABS 620", "READ A1", "EJECT"]
+}
+
+fn at_gain(gain: Gain) -> Measurement { :fluorescence(excitation: 485, emission: 528, gain) }
+
+test "the wells that were over range are read again at a lower gain, and closing ejects the plate" {
+  Reader.set_readings("AF48", [:over_range], at_gain(100))
+  Reader.set_readings("AF48", [:value(812.5)], at_gain(60))
+  var session = loaded(:wells_1536), wells = Selection.new(:wells_1536)
+  wells.add_block("AF47", "AF48")
+  first = session.start(wells, at_gain(100))
+  table = session.collect(take first, keep_plate: true)
+  expect describe(table) == "AF47=0.3247 AF48=over"
+
+  var too_bright = Selection.new(:wells_1536)
+  for well in table.over_range() { too_bright.add(well.name()) }
+  second = session.start(too_bright, at_gain(60))
+  expect describe(session.collect(take second, keep_plate: true)) == "AF48=812.5000"
+  expect session.load(:wells_1536) fails :plate_already_loaded
+  expect Reader.plate == :wells_1536
+  session.close()
+  expect Reader.plate is none
+}

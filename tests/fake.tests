@@ -106,3 +106,55 @@ test "no two connections have the same id, on one fake reader or several" (dials
     }
   }
 }
+
+// Reads one well, and returns its line.
+fn read_well(edit link: Link, mode: Str, name: Str) -> Text? {
+  expect ask(edit link, "MODE {mode}") == "OK MODE"
+  expect ask(edit link, "READ {name}") == "OK READ"
+  line = next_line(edit link)
+  expect ask(edit link, "KEEP") == "OK KEEP"
+  line
+}
+
+test "each read takes the next reading from the list that applies, and the last repeats" {
+  Reader.set_readings("A1", [:value(1), :over_range], :absorbance(450))
+  Reader.set_readings("A1", [:value(7), :value(8), :value(9)])
+  var link = dial_and_load()
+  expect read_well(edit link, "ABS 450", "A1") == "WELL A1 1.0000"
+  expect read_well(edit link, "ABS 620", "A1") == "WELL A1 7.0000"
+  expect read_well(edit link, "ABS 620", "A2") == "WELL A2 0.0102"
+  expect read_well(edit link, "ABS 450", "A1") == "WELL A1 OVER"
+  expect read_well(edit link, "ABS 450", "A1") == "WELL A1 OVER"
+  expect read_well(edit link, "FLUOR 450 528 0", "A1") == "WELL A1 8.0000"
+  expect read_well(edit link, "ABS 620", "A1") == "WELL A1 9.0000"
+  expect read_well(edit link, "ABS 620", "A1") == "WELL A1 9.0000"
+
+  // This replaces the list for any measurement, and leaves the other.
+  Reader.set_reading("A1", :value(5))
+  expect read_well(edit link, "ABS 620", "A1") == "WELL A1 5.0000"
+  expect read_well(edit link, "ABS 450", "A1") == "WELL A1 OVER"
+}
+
+test "a refused read or a RESEND takes no reading, and an aborted read takes one" {
+  Reader.set_readings("A1", [:value(1), :value(2), :value(3)])
+  var link = dial_and_load()
+  expect ask(edit link, "READ A1 AF48") == "ERR READ SYNTAX"
+  expect ask(edit link, "READ A1") == "OK READ"
+  expect ask(edit link, "RESEND A1") == "OK RESEND"
+  expect next_line(edit link) == "WELL A1 1.0000"
+  expect ask(edit link, "ABORT") == "OK ABORT"
+  expect ask(edit link, "LOAD 96") == "OK LOAD"
+  expect read_well(edit link, "ABS 450", "A1") == "WELL A1 2.0000"
+}
+
+test "a measurement is refused every time, and the reader stays in the mode that it was in" {
+  Reader.refuse_measurement(:absorbance(900), "RANGE")
+  Reader.refuse_measurement(:fluorescence(excitation: 485, emission: 528, gain: 255), "GAIN")
+  Reader.set_readings("A1", [:value(1)], :absorbance(450))
+  var link = dial_and_load()
+  for _ in 0..2 { expect ask(edit link, "MODE ABS 900") == "ERR MODE RANGE" }
+  expect ask(edit link, "MODE FLUOR 485 528 255") == "ERR MODE GAIN"
+  expect ask(edit link, "READ A1") == "OK READ"
+  expect next_line(edit link) == "WELL A1 1.0000"
+  expect ask(edit link, "MODE FLUOR 485 528 60") == "OK MODE"
+}
