@@ -19,21 +19,22 @@ pub shared type FakeReader {
   // The code that each of these modes is refused with.
   refusals: Map<Mode, Text> = Map(),
   // How many more times each of these lines is to be dropped, or damaged.
-  drops: Map<StreamItem, Int> = Map(),
-  damage: Map<StreamItem, Int> = Map(),
+  drops: Map<Target, Int> = Map(),
+  damage: Map<Target, Int> = Map(),
   // The reply that each open connection has yet to receive.
   replies: Map<Int, Text> = Map(),
   latest_connection: Int,
   open_connections: Set<Int> = Set(),
   session: Int? = none,
   mode: Mode? = none,
+  reads_accepted: Int = 0,
   run: Run? = none,
   is_lid_open: Bool = false,
   // This is in Sim's time, because users would have to grant Clock to the whole package.
   silent_until_ms: Int = 0,
-  // What's to happen once each of these wells has been streamed.
-  lid_opens_after: Set<Well> = Set(),
-  stalls_after: Map<Well, Duration> = Map(),
+  // What's to happen once each of these wells' lines has been streamed.
+  lid_opens_after: Set<Target> = Set(),
+  stalls_after: Map<Target, Duration> = Map(),
 }
 
 // A measurement as the reader sees it, which is the words that follow MODE.
@@ -42,6 +43,13 @@ type Mode = Text
 // A read that's under way: each well's line, and what's left of the latest stream.
 type Run { lines: Map<Well, Text>, stream: Deque<StreamItem> = Deque(), is_spoiled: Bool = false }
 type StreamItem = well(Well) | end | lid_fault
+
+// Counts from 1 the reads that the fake has accepted. A fault that's given one as its `in_read`
+// happens only in that read.
+pub type ReadNumber = Int where it >= 1
+
+// The line that a fault is set for, in one read or in any.
+type Target { item: StreamItem, in_read: Int? }
 
 pub fn FakeReader.new() -> FakeReader {
   // Fakes know nothing of each other, so each numbers its connections from a random start.
@@ -79,18 +87,22 @@ pub fn FakeReader.refuse_measurement(edit self, measurement: Measurement, code: 
 }
 
 // Drops a well's line the next so many times that it's due.
-pub fn FakeReader.drop_line(edit self, name: Str, times: Size = 1) {
-  @drops[:well(well_named(name))] = times
+pub fn FakeReader.drop_line(edit self, name: Str, times: Size = 1, in_read: ReadNumber? = none) {
+  @drops[well_target(name, in_read)] = times
 }
 
-pub fn FakeReader.drop_checksum(edit self, times: Size = 1) { @drops[:end] = times }
+pub fn FakeReader.drop_checksum(edit self, times: Size = 1, in_read: ReadNumber? = none) {
+  @drops[Target { item: :end, in_read }] = times
+}
 
 // Sends a wrong value for a well, in a line that looks sound, the next so many times.
-pub fn FakeReader.damage_line(edit self, name: Str, times: Size = 1) {
-  @damage[:well(well_named(name))] = times
+pub fn FakeReader.damage_line(edit self, name: Str, times: Size = 1, in_read: ReadNumber? = none) {
+  @damage[well_target(name, in_read)] = times
 }
 
-pub fn FakeReader.damage_checksum(edit self, times: Size = 1) { @damage[:end] = times }
+pub fn FakeReader.damage_checksum(edit self, times: Size = 1, in_read: ReadNumber? = none) {
+  @damage[Target { item: :end, in_read }] = times
+}
 
 // Opens the lid now, which breaks off any read that's under way.
 pub fn FakeReader.open_lid(edit self) {
@@ -102,8 +114,8 @@ pub fn FakeReader.open_lid(edit self) {
 }
 
 // Opens the lid in the middle of a read, just after this well's line.
-pub fn FakeReader.open_lid_after(edit self, name: Str) {
-  _ = @lid_opens_after.add(well_named(name))
+pub fn FakeReader.open_lid_after(edit self, name: Str, in_read: ReadNumber? = none) {
+  _ = @lid_opens_after.add(well_target(name, in_read))
 }
 
 pub fn FakeReader.close_lid(edit self) { @is_lid_open = false }
@@ -114,8 +126,13 @@ pub fn FakeReader.stall(edit self, duration: Duration = forever) {
 }
 
 // Stalls in the middle of a read, just after this well's line.
-pub fn FakeReader.stall_after(edit self, name: Str, duration: Duration = forever) {
-  @stalls_after[well_named(name)] = duration
+pub fn FakeReader.stall_after(
+  edit self,
+  name: Str,
+  duration: Duration = forever,
+  in_read: ReadNumber? = none,
+) {
+  @stalls_after[well_target(name, in_read)] = duration
 }
 
 pub FakeReader is Reader {
@@ -183,6 +200,10 @@ fn number_of(link: LinkId) -> Int {
 
 fn well_named(name: Str) -> Well {
   Format.wells_1536.well(name) catch e { panic("{e}") }
+}
+
+fn well_target(name: Str, in_read: ReadNumber?) -> Target {
+  Target { item: :well(well_named(name)), in_read }
 }
 
 fn mode_of(measurement: Measurement) -> Mode {
@@ -258,6 +279,7 @@ fn FakeReader.start_run(edit self, names: [Str]) -> Text? {
 
   run.start_stream(run.lines.keys())
   @run = run
+  @reads_accepted += 1
   none
 }
 
@@ -308,20 +330,31 @@ fn FakeReader.next_stream_item(edit self) -> StreamItem? {
 // Returns the line that the driver gets for an item, or none if it's dropped.
 fn FakeReader.stream(edit self, item: StreamItem) -> Text? {
   line = (try @run).line_for(item)
-  if item is :well(well) {
-    if @lid_opens_after.swap_remove(well) { @open_lid() }
-    if @stalls_after.swap_remove(well) is some(duration) { @stall(duration) }
+
+  // A fault that's aimed at this read is used up first, since it can't carry over to the next.
+  targets = [Target { item, in_read: @reads_accepted }, Target { item, in_read: none }]
+  var silence = 0s
+  for target in targets {
+    if @lid_opens_after.swap_remove(target) { @open_lid() }
+    if @stalls_after.swap_remove(target) is some(duration) {
+      silence += duration
+      @stall(silence)
+    }
   }
 
-  if use_one(edit @drops, item) { return none }
-  if use_one(edit @damage, item) { damaged(line) } else { line }
+  if use_one(edit @drops, targets) { return none }
+  if use_one(edit @damage, targets) { damaged(line) } else { line }
 }
 
-fn use_one(edit counts: Map<StreamItem, Int>, item: StreamItem) -> Bool {
-  edit count = counts.get(item) else return false
-  if count == 0 { return false }
-  count -= 1
-  true
+fn use_one(edit counts: Map<Target, Int>, targets: [Target]) -> Bool {
+  for target in targets {
+    if edit counts.get(target) is some(count) and count > 0 {
+      count -= 1
+      return true
+    }
+  }
+
+  false
 }
 
 // Changes a line's last digit, or puts a value in place of its flag.

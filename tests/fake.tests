@@ -158,3 +158,78 @@ test "a measurement is refused every time, and the reader stays in the mode that
   expect next_line(edit link) == "WELL A1 1.0000"
   expect ask(edit link, "MODE FLUOR 485 528 60") == "OK MODE"
 }
+
+// Reads A1 and A2, and returns the stream's lines, with "stall" wherever one was 10 s in coming.
+fn stream_of_read(edit link: Link) -> List<Text> {
+  Reader.close_lid()
+  expect ask(edit link, "READ A1 A2") == "OK READ"
+  var lines = List<Text>()
+  loop {
+    began = Clock.monotonic()
+    line = next_line(edit link) else break
+    if Clock.monotonic() - began >= 10s { lines.push("stall") }
+    lines.push(line)
+  }
+
+  expect ask(edit link, "KEEP") == "OK KEEP"
+  lines
+}
+
+type AimedFault = drop | damage | open_lid | stall | drop_checksum | damage_checksum
+type EarlyRead = Int where 1 <= it <= 3
+
+test "a fault that's aimed at a read happens in that read, and in no other" (
+  faults: List<(AimedFault, EarlyRead)>,
+) {
+  // Each line is due only once in a read, so the second time must be left unused.
+  for (fault, in_read) in faults {
+    match fault {
+      :drop => Reader.drop_line("A1", 2, in_read)
+      :damage => Reader.damage_line("A1", 2, in_read)
+      :open_lid => Reader.open_lid_after("A1", in_read)
+      :stall => Reader.stall_after("A1", 10s, in_read)
+      :drop_checksum => Reader.drop_checksum(2, in_read)
+      :damage_checksum => Reader.damage_checksum(2, in_read)
+    }
+  }
+
+  var link = dial_and_load()
+  for number in 1..=4 {
+    due = faults.filter(((_, in_read)) => in_read == number).map(((fault, _)) => fault)
+    var expected = List<Text>()
+    if not due.has(:drop) {
+      expected.push(if due.has(:damage) { "WELL A1 0.0100" } else { "WELL A1 0.0101" })
+    }
+
+    if due.has(:stall) { expected.push("stall") }
+    expected.push(if due.has(:open_lid) { "FAULT LID_OPEN" } else { "WELL A2 0.0102" })
+    if not due.has(:open_lid) and not due.has(:drop_checksum) {
+      expected.push(if due.has(:damage_checksum) { "END b6fd4860" } else { "END b6fd4869" })
+    }
+
+    expect stream_of_read(edit link) == expected
+  }
+}
+
+test "reads are counted across sessions, and one that's refused isn't counted" {
+  Reader.drop_line("A1", in_read: 2)
+  var first = dial_and_load()
+  expect read_well(edit first, "ABS 450", "A1") == "WELL A1 0.0101"
+  Reader.hang_up(first.id())
+
+  var second = dial_and_load()
+  Reader.open_lid()
+  expect ask(edit second, "READ A1") == "ERR READ LID_OPEN"
+  expect stream_of_read(edit second).first() == "WELL A2 0.0102"
+}
+
+test "a fault that's aimed at a read adds to the same fault that isn't" {
+  Reader.drop_line("A1")
+  Reader.drop_line("A1", in_read: 1)
+  Reader.stall_after("A2", 6s)
+  Reader.stall_after("A2", 6s, in_read: 1)
+  var link = dial_and_load()
+  expect stream_of_read(edit link) == ["WELL A2 0.0102", "stall", "END b6fd4869"]
+  expect stream_of_read(edit link) == ["WELL A2 0.0102", "END b6fd4869"]
+  expect stream_of_read(edit link) == ["WELL A1 0.0101", "WELL A2 0.0102", "END b6fd4869"]
+}
