@@ -2,6 +2,7 @@
 
 import grants
 import ./plate { Format, Well }
+import ./protocol { Measurement }
 import ./results { Results }
 
 pub type Error =
@@ -10,7 +11,8 @@ pub type Error =
   | stalled
   | disconnected
   // The task was canceled, or ran past its own deadline. That closes the session too, unless
-  // `collect` was waiting for the read's lines and the reader then agreed to abort.
+  // `collect` was waiting for the read's lines or a series was between reads, and the reader then
+  // agreed to eject the plate.
   | canceled
   // The reader said no.
   | lid_open
@@ -27,6 +29,11 @@ pub type Error =
   | plate_already_loaded
   | wrong_format(loaded: Format, selected: Format)
   | read_in_progress
+  // The script asked for a series that makes no sense, and nothing was sent.
+  | no_cycles
+  | no_measurements
+  | repeated_measurement(Measurement)
+  | negative_interval
 
 pub Error is Shown {
   fn text(self) -> Text {
@@ -49,6 +56,10 @@ pub Error is Shown {
       :plate_already_loaded => "a plate is already loaded"
       :wrong_format(loaded, selected) => "the plate has {loaded.well_count()} wells, but the selection is for {selected.well_count()}"
       :read_in_progress => "a read has yet to be collected or aborted"
+      :no_cycles => "a series needs at least one cycle"
+      :no_measurements => "a series needs at least one measurement"
+      :repeated_measurement(_) => "a series can't list a measurement twice"
+      :negative_interval => "a series can't have a negative interval"
     }
   }
 }

@@ -19,6 +19,7 @@ import ./plate
 import ./protocol
 import ./results { Received }
 import ./selection
+import ./series
 
 pub type Format = plate.Format
 pub type Row = plate.Row
@@ -32,6 +33,10 @@ pub type Measurement = protocol.Measurement
 pub type Value = protocol.Value
 pub type Reading = protocol.Reading
 pub type Results = results.Results
+pub type Series = series.Series
+pub type SeriesTable = series.SeriesTable
+pub type SeriesResults = series.SeriesResults
+pub type SeriesError = series.SeriesError
 pub type Error = errors.Error
 
 // There's one place that sends, and its claims say that it waits for each reply.

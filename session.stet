@@ -168,15 +168,15 @@ pub fn Session.collect(edit self, take started: Read, keep_plate: Bool = false) 
   Read { wells, .. } = take started
   table = @gather(wells) catch e {
     // If the abort fails too, that closes the session. It's `e` that says what went wrong.
-    @end_read(:abort) catch _ {}
+    @end_with(:abort) catch _ {}
     fail e
   }
 
   if keep_plate {
-    @end_read(:keep) catch _ { fail Error.not_kept(table) }
+    @end_with(:keep) catch _ { fail Error.not_kept(table) }
     @tray = :loaded(wells.format)
   } else {
-    @end_read(:eject) catch _ { fail Error.not_ejected(table) }
+    @end_with(:eject) catch _ { fail Error.not_ejected(table) }
   }
 
   table
@@ -189,7 +189,24 @@ pub fn Session.abort(edit self, take started: Read) fails Error uses Reader, tas
   claim @tray == :empty
 
   Read { .. } = take started
-  @end_read(:abort)
+  @end_with(:abort)
+}
+
+// Reads the plate that's loaded, cycle after cycle, and then ejects it unless it's to be kept. If
+// the very first read is refused, the plate stays in. Any other failure ejects it.
+pub fn Session.read_series(edit self, series: Series, keep_plate: Bool = false) -> SeriesResults
+    fails SeriesError uses Reader, tasks, Clock {
+  var tables = List<SeriesTable>()
+  @run_cycles(series, keep_plate, edit tables) catch cause {
+    // A read that fails ejects the plate, so this is for a series that ended between reads.
+    if not tables.is_empty() and @tray is :loaded(_) {
+      @end_with(:eject) catch _ {}
+    }
+
+    fail SeriesError { cause, finished: SeriesResults { tables } }
+  }
+
+  SeriesResults { tables }
 }
 
 // Returns whether this is the session that started a read.
@@ -208,6 +225,39 @@ fn Session.idle_plate(self) -> Format? {
     :empty => none
     :loaded(format) => format
     :reading => fail Error.read_in_progress
+  }
+}
+
+fn Session.run_cycles(edit self, series: Series, keep_plate: Bool, edit tables: List<SeriesTable>) {
+  series.check()
+  began = Clock.monotonic()
+  for cycle in 0..series.cycles {
+    wait_until(began + series.interval * cycle)
+    for at, measurement in series.measurements {
+      is_last = cycle == series.cycles - 1 and at == series.measurements.size - 1
+      started = @start(series.wells, measurement)
+      elapsed = Clock.monotonic() - began
+      var failure: Error? = none
+      results = @collect(take started, keep_plate: keep_plate or not is_last) catch e {
+        if e is not :not_kept(table) | :not_ejected(table) { fail e }
+        failure = e
+        table
+      }
+
+      tables.push(SeriesTable { cycle, measurement, elapsed, results })
+
+      // `collect` waits out its last reply even in a task that's been canceled.
+      if tasks.is_canceled() { fail Error.canceled }
+      if failure is some(error) { fail error }
+    }
+  }
+}
+
+fn wait_until(due: MonotonicTime) {
+  loop {
+    time_left = due - Clock.monotonic()
+    if time_left <= 0s { return }
+    if tasks.sleep(time_left) is not :woke { fail Error.canceled }
   }
 }
 
@@ -286,9 +336,9 @@ fn Session.receive_stream(edit self, edit received: Received) {
   }
 }
 
-// Ends a read, even in a task that's been canceled. If the reader doesn't agree to, hanging up is
-// the only way left.
-fn Session.end_read(edit self, command: protocol.Command) {
+// Ends a read or a series, even in a task that's been canceled. If the reader doesn't agree to,
+// hanging up is the only way left.
+fn Session.end_with(edit self, command: protocol.Command) {
   @tray = :empty
   as_cleanup(() => @channel.ask(command)) catch e {
     @channel.close()

@@ -1,0 +1,44 @@
+// What a series of reads is to do, and the tables that it gives.
+
+must only panic explicitly
+
+import ./errors { Error }
+import ./protocol { Measurement }
+import ./results { Results }
+import ./selection { Selection }
+
+// Each cycle reads the wells once for each measurement, in order. Counting from 0, cycle n is due n
+// intervals after the series began.
+pub data Series {
+  wells: Selection,
+  measurements: List<Measurement>,
+  cycles: Int,
+  interval: Duration,
+}
+
+// Fails if the series can't be run on any reader.
+pub fn Series.check(self) fails Error {
+  if @cycles < 1 { fail Error.no_cycles }
+  if @measurements.is_empty() { fail Error.no_measurements }
+  var seen = Set<Measurement>()
+  for measurement in @measurements {
+    if not seen.add(measurement) { fail Error.repeated_measurement(measurement) }
+  }
+
+  if @interval < 0s { fail Error.negative_interval }
+}
+
+// One read of a series. `elapsed` runs from the series' beginning until the reader accepted it.
+pub data SeriesTable { cycle: Int, measurement: Measurement, elapsed: Duration, results: Results }
+
+// The tables are in the order that they were read.
+pub data SeriesResults { tables: List<SeriesTable> }
+
+// Why a series ended early, with every table that was finished by then.
+pub data SeriesError { cause: Error, finished: SeriesResults }
+
+pub SeriesError is Shown {
+  fn text(self) -> Text {
+    "the series failed with {@finished.tables.size.with_noun("table", "tables")} finished: {@cause}"
+  }
+}

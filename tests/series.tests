@@ -1,0 +1,231 @@
+// Series of reads, through the names that a user sees.
+
+import platereader {
+  Link, Nanometers, Reader, Selection, Series, SeriesError, SeriesResults, Session, fake_instrument,
+}
+import tasks
+
+with platereader
+
+fn loaded() -> Session {
+  var session = Session.open(Reader.dial(fake_instrument()))
+  session.load(:wells_96)
+  session
+}
+
+fn series_of(
+  names: [Str],
+  wavelengths: [Nanometers],
+  cycles: Int,
+  interval: Duration = 60s,
+) -> Series {
+  var wells = Selection.new(:wells_96)
+  for name in names {
+    wells.add(name) catch e { panic("{e}") }
+  }
+
+  Series { wells, measurements: wavelengths.map(nm => :absorbance(nm)), cycles, interval }
+}
+
+fn nearest_second(duration: Duration) -> Int { (duration + 500ms) / 1s }
+
+// Returns each table's cycle, wavelength and time.
+fn schedule(results: SeriesResults) -> List<(Int, Int, Int)> {
+  results.tables.map(table => {
+    :absorbance(wavelength) = table.measurement else panic("these tests only read absorbance")
+    (table.cycle, Int(wavelength), nearest_second(table.elapsed))
+  })
+}
+
+fn commands_after_load() -> List<Text> { copy Reader.commands[2..] }
+
+test "a series reads each measurement in each cycle, and keeps the plate until the last" {
+  Reader.set_readings("A1", [:value(0.1), :value(0.2)], :absorbance(450))
+  Reader.set_readings("A1", [:value(0.05)])
+  Reader.drop_line("A1", in_read: 1)
+  var session = loaded()
+  began = Clock.monotonic()
+  results = session.read_series(series_of(["A1", "B7"], [450, 620], cycles: 3))
+  expect nearest_second(Clock.monotonic() - began) == 120
+  expect schedule(results)
+    == [(0, 450, 0), (0, 620, 0), (1, 450, 60), (1, 620, 60), (2, 450, 120), (2, 620, 120)]
+  expect results.tables.map(table => table.results.readings.values()) == [
+    [:value(0.1), :value(0.0207)],
+    [:value(0.05), :value(0.0207)],
+    [:value(0.2), :value(0.0207)],
+    [:value(0.05), :value(0.0207)],
+    [:value(0.2), :value(0.0207)],
+    [:value(0.05), :value(0.0207)],
+  ]
+
+  expect commands_after_load().join(", ")
+    == "MODE ABS 450, READ A1 B7, RESEND A1, KEEP, MODE ABS 620, READ A1 B7, KEEP, "
+      + "MODE ABS 450, READ A1 B7, KEEP, MODE ABS 620, READ A1 B7, KEEP, "
+      + "MODE ABS 450, READ A1 B7, KEEP, MODE ABS 620, READ A1 B7, EJECT"
+  expect Reader.plate is none
+}
+
+test "late cycles start at once, and don't delay the ones after them" {
+  Reader.stall_after("A1", 25s, in_read: 1)
+  var session = loaded()
+  results =
+    session.read_series(series_of(["A1", "A2"], [450], cycles: 4, interval: 10s), keep_plate: true)
+  expect schedule(results) == [(0, 450, 0), (1, 450, 25), (2, 450, 25), (3, 450, 30)]
+  expect Reader.plate == :wells_96
+  session.eject()
+  expect Reader.plate is none
+}
+
+test "a table's time is when the reader accepted its read" {
+  var session = loaded()
+  Reader.stall(7s)
+  Reader.stall_after("A1", 5s)
+  expect schedule(session.read_series(series_of(["A1"], [450, 620], cycles: 1)))
+    == [(0, 450, 7), (0, 620, 12)]
+}
+
+test "a lid that opens ends a series, which gives the tables that it had finished" {
+  Reader.open_lid_after("A1", in_read: 4)
+  var session = loaded()
+  expect session.read_series(
+    series_of(["A1", "A2"], [450, 620], cycles: 3),
+    keep_plate: true,
+  ) fails error
+    and error.cause is :lid_open
+    and schedule(error.finished) == [(0, 450, 0), (0, 620, 0), (1, 450, 60)]
+    and "{error}" == "the series failed with 3 tables finished: the reader's lid is open"
+  expect Reader.commands.last() == "ABORT" and Reader.plate is none and session.is_open()
+}
+
+test "a series that makes no sense is refused, with nothing sent" {
+  var session = loaded()
+  expect session.read_series(series_of(["A1"], [450], cycles: each(0, -1))) fails SeriesError {
+    cause: :no_cycles,
+    ..,
+  }
+
+  expect session.read_series(series_of(["A1"], [], cycles: 1)) fails SeriesError {
+    cause: :no_measurements,
+    ..,
+  }
+
+  expect session.read_series(series_of(["A1"], [450, 450], cycles: 1)) fails SeriesError {
+    cause: :repeated_measurement(:absorbance(450)),
+    ..,
+  }
+
+  expect session.read_series(series_of(["A1"], [450, 620, 405, 620], cycles: 1)) fails SeriesError {
+    cause: :repeated_measurement(:absorbance(620)),
+    ..,
+  }
+
+  expect session.read_series(
+    series_of(["A1"], [450], cycles: 1, interval: -1us)
+  ) fails SeriesError { cause: :negative_interval, .. }
+  expect commands_after_load() == [] and Reader.plate == :wells_96
+}
+
+test "a series that's out of turn or for the wrong format is refused, with nothing sent" {
+  series = series_of(["A1"], [450], cycles: 2)
+  var session = Session.open(Reader.dial(fake_instrument()))
+  expect session.read_series(series) fails SeriesError { cause: :no_plate, .. }
+  session.load(:wells_384)
+  expect session.read_series(series) fails SeriesError {
+    cause: :wrong_format(:wells_384, :wells_96),
+    ..,
+  }
+
+  started = session.start(Selection.new(:wells_384), :absorbance(600))
+  expect session.read_series(series) fails SeriesError { cause: :read_in_progress, .. }
+  expect session.collect(take started) succeeds
+  expect Reader.commands == ["HELLO 1", "LOAD 384", "MODE ABS 600", "READ", "EJECT"]
+}
+
+test "a refusal leaves the plate in only if it's of the very first read" {
+  Reader.refuse_measurement(:absorbance(900), "RANGE")
+  var session = loaded()
+  expect session.read_series(series_of(["A1"], [900, 450], cycles: 1)) fails error
+    and error.cause is :refused("RANGE")
+    and schedule(error.finished) == []
+  expect Reader.plate == :wells_96
+  expect session.read_series(series_of(["A1"], [450, 900], cycles: 1)) fails error
+    and error.cause is :refused("RANGE")
+    and schedule(error.finished) == [(0, 450, 0)]
+  expect commands_after_load()
+    == ["MODE ABS 900", "MODE ABS 450", "READ A1", "KEEP", "MODE ABS 900", "EJECT"]
+  expect Reader.plate is none and session.is_open()
+}
+
+type Stop = deadline | cancel
+
+fn stop_after(
+  time: Duration,
+  stop: Stop,
+  run: fn() -> SeriesResults fails SeriesError,
+) -> SeriesResults {
+  match stop {
+    :deadline => tasks.limit_waits(time, run)
+    :cancel => tasks.cancel_when(run, () => { _ = tasks.sleep(time) })
+  }
+}
+
+test "a series that's canceled between cycles ends at once, and ejects the plate" {
+  var session = loaded()
+  series = series_of(["A1"], [450], cycles: 5)
+  keep_plate = each(false, true)
+  began = Clock.monotonic()
+  expect stop_after(90s, each(Stop.all), () => session.read_series(series, keep_plate)) fails error
+    and error.cause is :canceled
+    and schedule(error.finished) == [(0, 450, 0), (1, 450, 60)]
+  expect nearest_second(Clock.monotonic() - began) == 90
+  expect Reader.commands.last() == "EJECT" and Reader.plate is none and session.is_open()
+}
+
+// Garbles one command, so that the reader refuses it with SYNTAX, as if it didn't know it.
+type Without { command: Text }
+
+Without is Reader {
+  forward dial, receive, hang_up
+
+  fn send(self, link: Link, line: Str) -> Reader.send {
+    if line == @command { Reader.send(link, "{line} ?") } else { Reader.send(link, line) }
+  }
+}
+
+test "a reader that has no KEEP can run a series of one read, and gives one table of any other" {
+  var session = loaded()
+  with Reader = (Without { command: "KEEP" }) {
+    expect schedule(session.read_series(series_of(["A1"], [450], cycles: 1))) == [(0, 450, 0)]
+    session.load(:wells_96)
+    expect session.read_series(series_of(["A1"], [450], cycles: 2)) fails error
+      and error.cause is :not_kept(_)
+      and schedule(error.finished) == [(0, 450, 0)]
+  }
+
+  expect commands_after_load()
+    == ["MODE ABS 450", "READ A1", "EJECT", "LOAD 96", "MODE ABS 450", "READ A1", "KEEP ?"]
+  expect not session.is_open() and Reader.plate is none
+}
+
+test "a series whose plate won't eject still gives every table" {
+  var session = loaded()
+  with Reader = (Without { command: "EJECT" }) {
+    expect session.read_series(series_of(["A1"], [450], cycles: 2)) fails error
+      and error.cause is :not_ejected(_)
+      and schedule(error.finished) == [(0, 450, 0), (1, 450, 60)]
+  }
+
+  expect not session.is_open() and Reader.plate is none
+}
+
+test "a series that fails between reads says why, even if it has to hang up to eject the plate" {
+  Reader.refuse_measurement(:absorbance(900), "RANGE")
+  var session = loaded()
+  with Reader = (Without { command: "EJECT" }) {
+    expect session.read_series(series_of(["A1"], [450, 900], cycles: 1)) fails error
+      and error.cause is :refused("RANGE")
+      and schedule(error.finished) == [(0, 450, 0)]
+  }
+
+  expect not session.is_open() and Reader.plate is none
+}
