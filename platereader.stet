@@ -36,6 +36,7 @@ pub type Results = results.Results
 pub type Series = series.Series
 pub type SeriesTable = series.SeriesTable
 pub type SeriesResults = series.SeriesResults
+pub type TimedReading = series.TimedReading
 pub type SeriesError = series.SeriesError
 pub type Error = errors.Error
 

@@ -3,7 +3,8 @@
 must only panic explicitly
 
 import ./errors { Error }
-import ./protocol { Measurement }
+import ./plate { Format, NoSuchWell }
+import ./protocol { Measurement, Reading }
 import ./results { Results }
 import ./selection { Selection }
 
@@ -32,7 +33,20 @@ pub fn Series.check(self) fails Error {
 pub data SeriesTable { cycle: Int, measurement: Measurement, elapsed: Duration, results: Results }
 
 // The tables are in the order that they were read.
-pub data SeriesResults { tables: List<SeriesTable> }
+pub data SeriesResults { format: Format, tables: List<SeriesTable> }
+
+pub data TimedReading { elapsed: Duration, reading: Reading }
+
+// Returns a well's readings for one measurement, oldest first. There are none if the series didn't
+// read that well, or didn't make that measurement.
+pub fn SeriesResults.time_course(self, name: Str, measurement: Measurement) -> List<TimedReading>
+    fails NoSuchWell {
+  well = @format.well(name)
+  @tables.filter_map(table => {
+    if table.measurement != measurement { return none }
+    TimedReading { elapsed: table.elapsed, reading: try table.results.readings.get(well) }
+  })
+}
 
 // Why a series ended early, with every table that was finished by then.
 pub data SeriesError { cause: Error, finished: SeriesResults }

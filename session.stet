@@ -203,10 +203,10 @@ pub fn Session.read_series(edit self, series: Series, keep_plate: Bool = false) 
       @end_with(:eject) catch _ {}
     }
 
-    fail SeriesError { cause, finished: SeriesResults { tables } }
+    fail SeriesError { cause, finished: SeriesResults { format: series.wells.format, tables } }
   }
 
-  SeriesResults { tables }
+  SeriesResults { format: series.wells.format, tables }
 }
 
 // Returns whether this is the session that started a read.

@@ -1,7 +1,8 @@
 // Series of reads, through the names that a user sees.
 
 import platereader {
-  Link, Nanometers, Reader, Selection, Series, SeriesError, SeriesResults, Session, fake_instrument,
+  Link, Nanometers, NoSuchWell, Reader, Reading, Selection, Series, SeriesError, SeriesResults,
+  Session, fake_instrument,
 }
 import tasks
 
@@ -37,6 +38,11 @@ fn schedule(results: SeriesResults) -> List<(Int, Int, Int)> {
   })
 }
 
+fn course(results: SeriesResults, name: Str, wavelength: Nanometers) -> List<(Int, Reading)> {
+  results.time_course(name, :absorbance(wavelength))
+    .map(point => (nearest_second(point.elapsed), point.reading))
+}
+
 fn commands_after_load() -> List<Text> { copy Reader.commands[2..] }
 
 test "a series reads each measurement in each cycle, and keeps the plate until the last" {
@@ -58,11 +64,31 @@ test "a series reads each measurement in each cycle, and keeps the plate until t
     [:value(0.05), :value(0.0207)],
   ]
 
+  expect course(results, "A1", 450) == [(0, :value(0.1)), (60, :value(0.2)), (120, :value(0.2))]
+  expect course(results, "A1", 620) == [(0, :value(0.05)), (60, :value(0.05)), (120, :value(0.05))]
   expect commands_after_load().join(", ")
     == "MODE ABS 450, READ A1 B7, RESEND A1, KEEP, MODE ABS 620, READ A1 B7, KEEP, "
       + "MODE ABS 450, READ A1 B7, KEEP, MODE ABS 620, READ A1 B7, KEEP, "
       + "MODE ABS 450, READ A1 B7, KEEP, MODE ABS 620, READ A1 B7, EJECT"
   expect Reader.plate is none
+}
+
+test "a time course is empty for what wasn't read, and refuses a name that's off the plate" {
+  Reader.set_readings("B7", [:value(3), :over_range])
+  var session = loaded()
+  results = session.read_series(series_of(["B7"], [450], cycles: 2))
+  expect course(results, "B07", 450) == [(0, :value(3)), (60, :over_range)]
+  expect course(results, "A1", 450) == [] and course(results, "B7", 620) == []
+  expect course(results, "I1", 450) fails NoSuchWell { .. }
+
+  // The plate is out now, so this one has no tables.
+  _ = session.read_series(series_of(["B7"], [450], cycles: 2)) catch error {
+    expect course(error.finished, "B7", 450) == []
+    expect course(error.finished, "I1", 450) fails NoSuchWell { .. }
+    return
+  }
+
+  expect false
 }
 
 test "late cycles start at once, and don't delay the ones after them" {
