@@ -3,7 +3,8 @@
 
 import grants
 import platereader {
-  Format, Link, Reader, Reading, Results, Selection, Session, Value, Well, fake_instrument,
+  Error, Format, Link, Measurement, ReadNumber, Reader, Reading, Results, Selection, Series,
+  SeriesTable, Session, Value, Well, fake_instrument,
 }
 import tasks
 
@@ -24,14 +25,14 @@ type Fault =
   | open_lid(Spot)
   | stall(Spot, Seconds)
 
-fn arrange(fault: Fault) {
+fn arrange(fault: Fault, in_read: ReadNumber? = none) {
   match fault {
-    :drop(spot, times) => Reader.drop_line(spot_names[spot], times)
-    :drop_checksum(times) => Reader.drop_checksum(times)
-    :damage(spot, times) => Reader.damage_line(spot_names[spot], times)
-    :damage_checksum(times) => Reader.damage_checksum(times)
-    :open_lid(spot) => Reader.open_lid_after(spot_names[spot])
-    :stall(spot, seconds) => Reader.stall_after(spot_names[spot], 1s * seconds)
+    :drop(spot, times) => Reader.drop_line(spot_names[spot], times, in_read)
+    :drop_checksum(times) => Reader.drop_checksum(times, in_read)
+    :damage(spot, times) => Reader.damage_line(spot_names[spot], times, in_read)
+    :damage_checksum(times) => Reader.damage_checksum(times, in_read)
+    :open_lid(spot) => Reader.open_lid_after(spot_names[spot], in_read)
+    :stall(spot, seconds) => Reader.stall_after(spot_names[spot], 1s * seconds, in_read)
   }
 }
 
@@ -207,4 +208,160 @@ test "whichever wait a script is stopped in, the reader isn't blamed and the pla
   expect ending
     == if waits < 13 { "canceled" } else if waits < 15 { "not ejected" } else { "finished" }
   expect Reader.plate is none
+}
+
+const measurements: List<Measurement> = [
+  :absorbance(450),
+  :fluorescence(excitation: 485, emission: 528, gain: 60),
+]
+
+// No two are the same, so a value can't pass for another well's or another read's.
+fn measured(spot: Int, cycle: Int, at: Int) -> Reading {
+  :value(Value.units(100 * cycle + 10 * at + spot))
+}
+
+// Sets the fake up for a series of four reads, and returns it.
+fn prepare_series(interval: Duration) -> Series {
+  var wells = Selection.new(:wells_1536)
+  for spot, name in spot_names {
+    wells.add(name) catch e { panic("{e}") }
+    for at, measurement in measurements {
+      Reader.set_readings(name, [measured(spot, 0, at), measured(spot, 1, at)], measurement)
+    }
+  }
+
+  Series { wells, measurements, cycles: 2, interval }
+}
+
+fn expect_true_tables(tables: [SeriesTable]) {
+  for number, table in tables {
+    (cycle, at) = (number / 2, number % 2)
+    expect table.cycle == cycle and table.measurement == measurements[at]
+    expect table.results.readings.values() == List.filled_by(4, spot => measured(spot, cycle, at))
+  }
+}
+
+// Runs a series and checks its tables. It returns how many tables there were, and any failure.
+fn check_series(edit session: Session, series: Series, keep_plate: Bool) -> (Int, Error?) {
+  results = session.read_series(series, keep_plate) catch e {
+    expect_true_tables(e.finished.tables)
+    return (e.finished.tables.size, e.cause)
+  }
+
+  expect_true_tables(results.tables)
+  expect results.tables.size == 4
+  (results.tables.size, none)
+}
+
+fn open_and_load() -> Session {
+  var session = Session.open(Reader.dial(fake_instrument()))
+  session.load(:wells_1536)
+  session
+}
+
+// Counts the reads that the driver tried to end as it ends one that worked.
+fn reads_finished() -> Int {
+  var count = 0, is_reading = false
+  for call in Reader.send.calls {
+    line = call.args.line
+    if is_reading and (line == "KEEP" or line == "EJECT") { count += 1 }
+    is_reading = line.starts_with("READ ") or line.starts_with("RESEND")
+  }
+
+  count
+}
+
+type OneOfFour = Int where 1 <= it <= 4
+
+test "a series gives every table that was finished, each with just its own read's values" (
+  faults: List<(Fault, OneOfFour?)>,
+  keep_plate: Bool,
+) {
+  series = prepare_series(interval: 40s)
+  for (fault, in_read) in faults { arrange(fault, in_read) }
+  var session = open_and_load()
+  (tables, failure) = check_series(edit session, series, keep_plate)
+  expect tables == reads_finished()
+  expect failure is none or not faults.is_empty()
+  expect (Reader.plate is not none) == (keep_plate and failure is none)
+}
+
+test "whatever calls are lost or late, a series' tables are true and no plate is left in" {
+  series = prepare_series(interval: 40s)
+  Reader.drop_line("AA1", in_read: 2)
+  keep_plate = each(false, true)
+  simulate(() => {
+    var session = open_and_load() catch _ { return }
+    (tables, failure) = check_series(edit session, series, keep_plate)
+    expect tables == reads_finished()
+    expect (Reader.plate is not none) == (keep_plate and failure is none)
+  })
+
+  expect Reader.plate is none
+}
+
+test "whichever wait a series is stopped in, it's canceled and gives the tables that it had" {
+  series = prepare_series(interval: 0s)
+  keep_plate = each(false, true)
+  var session = open_and_load()
+
+  // Each read takes 11 waits, and its table is in hand after 9 of them.
+  waits = each(0..=44)
+  (tables, failure) = with Reader = (Freezer { waits_left: waits }) {
+    if each(true, false) {
+      tasks.limit_waits(1s, () => check_series(edit session, series, keep_plate))
+    } else {
+      tasks.race(() => check_series(edit session, series, keep_plate), () => tasks.sleep(1s)).0
+    }
+  }
+
+  expect tables == (waits + 2) / 11
+  expect if waits < 44 { failure is :canceled } else { failure is none }
+  expect (Reader.plate is not none) == (keep_plate and failure is none)
+}
+
+test "a series that's canceled while the reader is slow to keep the plate still ejects it" {
+  series = prepare_series(interval: 0s)
+  var session = open_and_load()
+  slow_read = each(1..=4)
+  (tables, failure) = with Reader = (SlowToKeep { keeps_left: slow_read }) {
+    tasks.limit_waits(1s, () => check_series(edit session, series, keep_plate: true))
+  }
+
+  expect tables == slow_read and failure is :canceled
+  expect Reader.commands.last_items(2) == ["KEEP", "EJECT"]
+  expect Reader.plate is none and session.is_open()
+}
+
+// Takes 3 s to pass on one KEEP.
+type SlowToKeep { keeps_left: Int }
+
+SlowToKeep is Reader {
+  forward dial, receive, hang_up
+
+  fn send(edit self, link: Link, line: Str) -> Reader.send {
+    if line == "KEEP" {
+      @keeps_left -= 1
+      if @keeps_left == 0 { _ = tasks.sleep(3s) }
+    }
+
+    Reader.send(link, line)
+  }
+}
+
+test "another script can't get at the reader between a series' cycles" {
+  series = prepare_series(interval: 40s)
+  var session = open_and_load()
+  (outcome, intruders) = simulate(
+    only: [],
+    () => tasks.all(
+      () => check_series(edit session, series, keep_plate: false),
+      () => tasks.map([0s, 20s, 40s], delay => {
+        _ = tasks.sleep(delay)
+        run_script(["A1"])
+      }),
+    ),
+  )
+
+  expect outcome.0 == 4 and intruders.all(table => table is none)
 }

@@ -1,17 +1,28 @@
 // Runs generated scripts on a session, and on a plain model of the rules in NOTES.md.
 
 import platereader {
-  Error, Format, Measurement, Reader, Selection, Session, Value, fake_instrument,
+  Error, Format, Measurement, Reader, Selection, Series, Session, Value, fake_instrument,
 }
 
 with platereader
 
 type Ending = collect | keep | abort
 
+// The fake is told to refuse the last of these.
+table Filter | wavelength: platereader.Nanometers {
+  blue       | 450
+  red        | 620
+  infrared   | 900
+}
+
+type Filters = List<Filter> where it.size <= 3
+type Cycles = Int where 0 <= it <= 3
+
 type Step =
   | load(Format)
   | eject
   | read(Format, wavelength: platereader.Nanometers, Ending)
+  | series(Format, Filters, Cycles, keep_plate: Bool)
   | open_lid
   | close_lid
 
@@ -28,13 +39,14 @@ fn Model.apply(edit self, step: Step) -> Error? {
     }
     :eject => {
       if @plate is none { return :no_plate }
-      @commands.push("EJECT")
-      @plate = none
+      @eject()
     }
     :read(selected, wavelength, ending) => {
       loaded = @plate else return :no_plate
       if loaded != selected { return :wrong_format(loaded, selected) }
-      @commands.append(["MODE ABS {wavelength}", "READ A1 H12"])
+      @commands.push("MODE ABS {wavelength}")
+      if wavelength == Filter.infrared.wavelength { return :refused("RANGE") }
+      @commands.push("READ A1 H12")
       if @is_lid_open { return :lid_open }
       @commands.push(match ending {
         :collect => "EJECT"
@@ -44,6 +56,22 @@ fn Model.apply(edit self, step: Step) -> Error? {
 
       if ending is not :keep { @plate = none }
     }
+    :series(selected, filters, cycles, keep_plate) => {
+      if cycles == 0 { return :no_cycles }
+      if filters.is_empty() { return :no_measurements }
+      for at, filter in filters {
+        if filters[..at].has(filter) {
+          return :repeated_measurement(:absorbance(filter.wavelength))
+        }
+      }
+
+      loaded = @plate else return :no_plate
+      if loaded != selected { return :wrong_format(loaded, selected) }
+      return @run_series(
+        List.filled_by(cycles * filters.size, at => filters[at % filters.size]),
+        keep_plate,
+      )
+    }
     :open_lid => @is_lid_open = true
     :close_lid => @is_lid_open = false
   }
@@ -51,17 +79,43 @@ fn Model.apply(edit self, step: Step) -> Error? {
   none
 }
 
+fn Model.run_series(edit self, reads: [Filter], keep_plate: Bool) -> Error? {
+  for at, filter in reads {
+    @commands.push("MODE ABS {filter.wavelength}")
+    if filter is :infrared {
+      if at > 0 { @eject() }
+      return :refused("RANGE")
+    }
+
+    // The lid doesn't move during a step, so this can only stop the first read.
+    @commands.push("READ A1 H12")
+    if @is_lid_open { return :lid_open }
+    if at + 1 < reads.size or keep_plate { @commands.push("KEEP") } else { @eject() }
+  }
+
+  none
+}
+
+fn Model.eject(edit self) {
+  @commands.push("EJECT")
+  @plate = none
+}
+
+fn corners(format: Format) -> Selection {
+  var wells = Selection.new(format)
+  for name in ["H12", "A1"] {
+    wells.add(name) catch e { panic("{e}") }
+  }
+
+  wells
+}
+
 fn perform(edit session: Session, step: Step) {
   match step {
     :load(format) => session.load(format)
     :eject => session.eject()
     :read(format, wavelength, ending) => {
-      var wells = Selection.new(format)
-      for name in ["H12", "A1"] {
-        wells.add(name) catch e { panic("{e}") }
-      }
-
-      started = session.start(wells, :absorbance(wavelength))
+      started = session.start(corners(format), :absorbance(wavelength))
       match ending {
         :collect | :keep => {
           table = session.collect(take started, keep_plate: ending is :keep)
@@ -71,12 +125,19 @@ fn perform(edit session: Session, step: Step) {
         :abort => session.abort(take started)
       }
     }
+    :series(format, filters, cycles, keep_plate) => {
+      measurements = filters.map(filter => Measurement.absorbance(filter.wavelength))
+      series = Series { wells: corners(format), measurements, cycles, interval: 1h }
+      results = session.read_series(series, keep_plate) catch e { fail e.cause }
+      expect results.tables.size == cycles * filters.size
+    }
     :open_lid => Reader.open_lid()
     :close_lid => Reader.close_lid()
   }
 }
 
 test "a session agrees with a plain model" (steps: List<Step>) {
+  Reader.refuse_measurement(:absorbance(Filter.infrared.wavelength), "RANGE")
   var session = Session.open(Reader.dial(fake_instrument())), model = Model {}
   for step in steps {
     if model.apply(step) is some(expected) {

@@ -4,6 +4,7 @@ import platereader {
   Link, Nanometers, NoSuchWell, Reader, Reading, Selection, Series, SeriesError, SeriesResults,
   Session, fake_instrument,
 }
+import sim
 import tasks
 
 with platereader
@@ -254,4 +255,51 @@ test "a series that fails between reads says why, even if it has to hang up to e
   }
 
   expect not session.is_open() and Reader.plate is none
+}
+
+type Seconds = Int where 0 <= it <= 50
+
+test "each cycle starts when it's due, or as soon as the one before it ends" (
+  interval: Seconds,
+  read_times: [Seconds; 8],
+) {
+  sim.set_max_delay(0ms)
+  for at, seconds in read_times { Reader.stall_after("A1", 1s * seconds, in_read: at + 1) }
+  var expected = List<Duration>(), now = 0
+  for at, seconds in read_times {
+    if at % 2 == 0 { now = max(now, at / 2 * interval) }
+    expected.push(1s * now)
+    now += seconds
+  }
+
+  var session = loaded()
+  began = Clock.monotonic()
+  results = session.read_series(series_of(["A1"], [450, 620], cycles: 4, interval: 1s * interval))
+  expect results.tables.map(table => table.elapsed) == expected
+  expect Clock.monotonic() - began == 1s * now
+}
+
+test "a series with no end in sight runs until it's canceled" {
+  var session = loaded()
+  (interval, tables) = each((1h, 3), (forever, 1))
+  series = series_of(["A1"], [450], cycles: Int.max_value(), interval)
+  expect stop_after(150m, :cancel, () => session.read_series(series)) fails error
+    and error.cause is :canceled
+    and error.finished.tables.size == tables
+}
+
+test "nothing is sent between cycles, so a lid that opens then is met by the next read" {
+  var session = loaded()
+  series = series_of(["A1"], [450], cycles: 2, interval: 1h)
+  expect tasks.all(
+    () => session.read_series(series, keep_plate: true),
+    () => {
+      _ = tasks.sleep(59m)
+      expect commands_after_load() == ["MODE ABS 450", "READ A1", "KEEP"]
+      Reader.open_lid()
+    },
+  ) fails error
+    and error.cause is :lid_open
+    and schedule(error.finished) == [(0, 450, 0)]
+  expect Reader.commands.last() == "EJECT" and Reader.plate is none and session.is_open()
 }
