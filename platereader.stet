@@ -1,11 +1,11 @@
 // Drives a plate reader over TCP, for absorbance and fluorescence reads.
 //
 // This file names the types that a script uses, and declares the port that leads to the reader. The
-// calls that drive the reader are in session.stet.
+// calls that drive the reader are in session.stet and cycles.stet.
 
 pub module
 
-part session
+part session, cycles
 
 must only panic explicitly
 

@@ -18,7 +18,7 @@ pub data Series {
 }
 
 // Fails if the series can't be run on any reader.
-pub fn Series.check(self) fails Error {
+internal fn Series.check(self) fails Error {
   if @cycles < 1 { fail Error.no_cycles }
   if @measurements.is_empty() { fail Error.no_measurements }
   var seen = Set<Measurement>()
@@ -27,6 +27,23 @@ pub fn Series.check(self) fails Error {
   }
 
   if @interval < 0s { fail Error.negative_interval }
+}
+
+// A series' reads are numbered from 0, in the order that they're made.
+internal fn Series.has_read(self, number: Size) -> Bool {
+  not @measurements.is_empty() and @cycle_of(number) < @cycles
+}
+
+internal fn Series.cycle_of(self, number: Size) -> Int {
+  require not @measurements.is_empty()
+
+  number / @measurements.size
+}
+
+internal fn Series.measurement_of(self, number: Size) -> Measurement {
+  require not @measurements.is_empty()
+
+  @measurements[number % @measurements.size]
 }
 
 // One read of a series. `elapsed` runs from the series' beginning until the reader accepted it.

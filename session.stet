@@ -192,23 +192,6 @@ pub fn Session.abort(edit self, take started: Read) fails Error uses Reader, tas
   @end_with(:abort)
 }
 
-// Reads the plate that's loaded, cycle after cycle, and then ejects it unless it's to be kept. If
-// the very first read is refused, the plate stays in. Any other failure ejects it.
-pub fn Session.read_series(edit self, series: Series, keep_plate: Bool = false) -> SeriesResults
-    fails SeriesError uses Reader, tasks, Clock {
-  var tables = List<SeriesTable>()
-  @run_cycles(series, keep_plate, edit tables) catch cause {
-    // A read that fails ejects the plate, so this is for a series that ended between reads.
-    if not tables.is_empty() and @tray is :loaded(_) {
-      @end_with(:eject) catch _ {}
-    }
-
-    fail SeriesError { cause, finished: SeriesResults { format: series.wells.format, tables } }
-  }
-
-  SeriesResults { format: series.wells.format, tables }
-}
-
 // Returns whether this is the session that started a read.
 pub fn Session.owns(self, started: Read) -> Bool { started.link == @link }
 
@@ -225,39 +208,6 @@ fn Session.idle_plate(self) -> Format? {
     :empty => none
     :loaded(format) => format
     :reading => fail Error.read_in_progress
-  }
-}
-
-fn Session.run_cycles(edit self, series: Series, keep_plate: Bool, edit tables: List<SeriesTable>) {
-  series.check()
-  began = Clock.monotonic()
-  for cycle in 0..series.cycles {
-    wait_until(began + series.interval * cycle)
-    for at, measurement in series.measurements {
-      is_last = cycle == series.cycles - 1 and at == series.measurements.size - 1
-      started = @start(series.wells, measurement)
-      elapsed = Clock.monotonic() - began
-      var failure: Error? = none
-      results = @collect(take started, keep_plate: keep_plate or not is_last) catch e {
-        if e is not :not_kept(table) | :not_ejected(table) { fail e }
-        failure = e
-        table
-      }
-
-      tables.push(SeriesTable { cycle, measurement, elapsed, results })
-
-      // `collect` waits out its last reply even in a task that's been canceled.
-      if tasks.is_canceled() { fail Error.canceled }
-      if failure is some(error) { fail error }
-    }
-  }
-}
-
-fn wait_until(due: MonotonicTime) {
-  loop {
-    time_left = due - Clock.monotonic()
-    if time_left <= 0s { return }
-    if tasks.sleep(time_left) is not :woke { fail Error.canceled }
   }
 }
 
