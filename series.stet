@@ -19,6 +19,11 @@ pub data Series {
 
 // Fails if the series can't be run on any reader.
 internal fn Series.check(self) fails Error {
+  claim succeeds == @makes_sense()
+  claim if fails error {
+    error is :no_cycles | :no_measurements | :repeated_measurement(_) | :negative_interval
+  }
+
   if @cycles < 1 { fail Error.no_cycles }
   if @measurements.is_empty() { fail Error.no_measurements }
   var seen = Set<Measurement>()
@@ -27,6 +32,15 @@ internal fn Series.check(self) fails Error {
   }
 
   if @interval < 0s { fail Error.negative_interval }
+}
+
+internal spec fn Series.makes_sense(self) -> Bool {
+  @cycles > 0
+    and @measurements.size > 0
+    and @interval >= 0s
+    and every later in 0..@measurements.size {
+      every earlier in 0..later { @measurements[earlier] != @measurements[later] }
+    }
 }
 
 // A series' reads are numbered from 0, in the order that they're made.
@@ -58,6 +72,19 @@ pub data TimedReading { elapsed: Duration, reading: Reading }
 // read that well, or didn't make that measurement.
 pub fn SeriesResults.time_course(self, name: Str, measurement: Measurement) -> List<TimedReading>
     fails NoSuchWell {
+  // There's a point for each table that has this well and this measurement, and no other.
+  claim if @format.well(name) returns named {
+    spec matching = @tables.filter(
+      table => table.measurement == measurement and table.results.readings.has(named)
+    )
+    succeeds and result.size == matching.size and every at, point in result {
+      point.elapsed == matching[at].elapsed
+        and point.reading == matching[at].results.readings.get(named)
+    }
+  } else {
+    fails
+  }
+
   well = @format.well(name)
   @tables.filter_map(table => {
     if table.measurement != measurement { return none }

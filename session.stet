@@ -146,6 +146,18 @@ pub fn Session.collect(edit self, take started: Read, keep_plate: Bool = false) 
   // Once a try has given a table, the script gets one.
   claim if Received.results returned some(_) { succeeds or fails :not_ejected(_) | :not_kept(_) }
 
+  // The table that it gives, in a result or a failure, is the one that was gathered.
+  claim Session.gather.calls.size == 1
+  claim if last Session.gather returned gathered {
+    if fails :not_ejected(table) | :not_kept(table) {
+      identical(table, gathered)
+    } else {
+      succeeds and identical(result, gathered)
+    }
+  } else {
+    fails and not fails :not_ejected(_) | :not_kept(_)
+  }
+
   // A code that it reports came in a reply, since a stream's lines may be damaged.
   claim if fails :refused(code) { was_refused_with(code) }
 
@@ -154,7 +166,7 @@ pub fn Session.collect(edit self, take started: Read, keep_plate: Bool = false) 
   claim if succeeds and keep_plate {
     @is_ready(:loaded(requested.format)) and Channel.ask(command: :keep) returned _
   } else {
-    @tray == :empty and (not @is_open() or has_agreed_to_eject())
+    @has_let_plate_go()
   }
 
   claim before Channel.ask(_, command) {
@@ -320,8 +332,12 @@ spec fn has_arrived(line: protocol.Line) -> Bool {
   any Reader.receive returned :line(text) { protocol.parse_line(text) == line }
 }
 
-spec fn has_agreed_to_eject() -> Bool {
-  Channel.ask(command: :eject) returned _ or Channel.ask(command: :abort) returned _
+// Whether the reader has agreed to eject the plate, or else the driver has hung up.
+spec fn Session.has_let_plate_go(self) -> Bool {
+  @tray == :empty
+    and (not @is_open()
+      or Channel.ask(command: :eject) returned _
+      or Channel.ask(command: :abort) returned _)
 }
 
 spec fn was_refused_with(code: Str) -> Bool {
