@@ -1,7 +1,8 @@
 #!/bin/sh
 # Builds README.md's first script in a new project, with just the grants that README.md names, and
 # runs README.md's tests of it. Then it checks that the fake fails a test that sends a command too
-# early, and that the script is refused if a failure could leave its read unfinished.
+# early, and that the script is refused if a failure could leave its read unfinished. Last, it
+# builds and tests README.md's kinetic run, which needs the clock as well.
 set -e
 package=$PWD
 work=$(mktemp -d)
@@ -34,3 +35,13 @@ awk '/session.collect/ { print "  session.eject()" } { print }' src/main.stet > 
 mv misuse src/main.stet
 if stet build -o script > refusal 2>&1; then exit 1; fi
 grep -q 'not-finished' refusal
+
+awk '/^```/ { fences++; next } fences == 5' "$package/README.md" > src/main.stet
+if stet build -o script > refusal 2>&1; then exit 1; fi
+grep -q 'may use .*Clock' refusal
+sed 's/may use network, tasks$/&, Clock/' package.stet > granted
+mv granted package.stet
+stet build -o script
+
+awk '/^```/ { fences++; next } fences == 7' "$package/README.md" > src/main.tests
+stet test
