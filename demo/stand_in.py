@@ -2,7 +2,8 @@
 
 It serves one connection on the loopback address, prints the commands that it gets, and stops.
 With a PORT of 0, it takes any port that's free. It gives up after two minutes of silence.
-Well B7 reads 0.0207, and so on. B2 is over range, and column 3's lines are dropped the first time.
+Well B7 reads 0.0207, and so on, plus 1 for each time that the plate has been kept. B2 is over range,
+and column 3's lines are dropped the first time in each read.
 """
 import socket
 import string
@@ -17,27 +18,30 @@ def position(name):
     return ROWS.index(row) + 1, int(name[len(row):])
 
 
-def well_line(name):
-    reading = "OVER" if name == "B2" else "0.%02d%02d" % position(name)
+def well_line(name, keeps):
+    reading = "OVER" if name == "B2" else "%d.%02d%02d" % (keeps, *position(name))
     return f"WELL {name} {reading}\n"
 
 
-def stream(wells, whole_read):
-    checksum = zlib.crc32("".join(map(well_line, whole_read)).encode())
-    return "".join(map(well_line, wells)) + f"END {checksum:08x}\n"
+def stream(wells, whole_read, keeps):
+    checksum = zlib.crc32("".join(well_line(name, keeps) for name in whole_read).encode())
+    return "".join(well_line(name, keeps) for name in wells) + f"END {checksum:08x}\n"
 
 
 def serve(connection):
     whole_read = []
+    keeps = 0
     for command in connection.makefile():
         print(command, end="", flush=True)
         verb, *words = command.split()
         answer = f"OK {verb}\n"
         if verb == "READ":
             whole_read = words
-            answer += stream([name for name in words if position(name)[1] != 3], whole_read)
+            answer += stream([name for name in words if position(name)[1] != 3], whole_read, keeps)
         elif verb == "RESEND":
-            answer += stream(words, whole_read)
+            answer += stream(words, whole_read, keeps)
+        elif verb == "KEEP":
+            keeps += 1
         connection.sendall(answer.encode())
 
 
