@@ -1,7 +1,7 @@
 # Notes
 
 ## Open questions
-- **Does a cancellation count once a series has its last table?** The ticket says that a cancellation ends a series and ejects the plate, and makes no exception. So a series that's canceled while it waits for its last `KEEP` or `EJECT` fails with `:canceled`, holds every table, and leaves no plate in. A plain `collect` that's canceled at that point succeeds if the reader agrees, and keeps the plate if it was asked to.
+- **May `MODE` be sent again after a refused read has changed the reader's measurement?** Say that a read at 450 works, and then the reader accepts `MODE ABS 620` but refuses its `READ`, as with the lid open. The last read that it accepted is still the one at 450, so the ticket would leave out `MODE` for another at 450. The reader would measure that one at 620, which breaks rule 8. So the driver sends `MODE` in just that case.
 
 ## Rules that must always hold
 1. A well's printed name parses back to the same well, in every format, rows AA to AF included.
@@ -14,6 +14,8 @@
 8. Each table holds only what the reader measured in that read, with the measurement that I asked for.
 9. I get every table that was finished, however the series fails.
 10. My plate stays in after a read only if I asked for that or my series is still going, and closing the session always ejects it.
+11. A series with one measurement sends `MODE` once at most, however many cycles it has.
+12. A session's first read always sends `MODE`.
 
 ## Other rules
 - A column may be padded to two digits, so B07 is B7. Names are printed without padding.
@@ -22,6 +24,8 @@
 - Wells are read and listed in plate order, row by row. A read of no wells gives an empty table.
 - A selection has to be for the format of the plate that's loaded.
 - The driver only requires that a wavelength is positive and a gain isn't negative. The reader refuses what it can't do, and the fake accepts everything that a test hasn't told it to refuse.
+- A read leaves out `MODE` if it has the same measurement as the last read that the reader accepted in this session, and the reader still holds that measurement. That goes for single reads and a series' reads in any mix, whatever the wells or the plate, and however that last read ended. Any other read sends `MODE` first, even one that tries a refused `READ` again with a `MODE` that was accepted.
+- Two measurements are the same only if their kind, their wavelengths and any gain are all the same.
 - If the reader refuses to start a read, as with its lid open, the plate stays in and the script may try again. If the lid opens during a read, the read fails and is aborted.
 - If a read breaks off for a reason other than the lid, the driver asks the reader to confirm the code, since its line may have been damaged. If the reader has no such fault, the read goes on.
 - Between starting a read and ending it, the session's other commands fail with `:read_in_progress`.
@@ -39,14 +43,14 @@
 - Counting from 0, cycle n is due n intervals after the series began. It never starts early, a late one starts at once, and none is skipped.
 - Nothing is sent between cycles, so a lost connection or an open lid is only noticed when the next one starts. There's no wait after the last cycle.
 - A series with no cycles (or a negative number), no measurements, a measurement listed twice or a negative interval is refused with nothing sent. Those are checked in that order, and before whether it's out of turn or for the wrong format.
-- Two fluorescence measurements that differ only in gain are different measurements.
 - If the reader refuses to start the very first read, the plate stays in. Any other failure or a cancellation ends the series and ejects the plate, by hanging up if need be.
+- A series that's canceled while it waits for its last `KEEP` or `EJECT` fails with `:canceled`, holds every table, and leaves no plate in. A plain `collect` that's canceled at that point succeeds if the reader agrees, and keeps the plate if it was asked to.
 - A table counts as finished once it matches its checksum, even if its `KEEP` or `EJECT` then fails. The cause is then `:not_kept` or `:not_ejected`, unless the task was canceled.
 - A well's times and readings are an empty list if the series didn't read that well or that measurement. A name that's off the plate is refused.
 
 ### The fake
 - A well takes its next reading when the fake accepts a read of it, even one that's later aborted, and only from the list that applies. A refused read or a `RESEND` takes none, and loading another plate doesn't start a list again.
 - `set_reading` gives a well a list of one, for any measurement. A new list replaces the well's earlier one for the same measurement, or for any. An empty list panics.
-- A measurement is refused at its `MODE`, every time.
+- A measurement is refused at its `MODE`, every time. So refusing the one that a session has just read doesn't stop the reads that leave out `MODE`.
 - Reads are counted over the fake's whole life, across plates and sessions. What's left of a fault that's aimed at one read doesn't carry over to the next.
 - If one line has the same fault both aimed at a read and not aimed, the drops, the damage or the stalls add up, and the lid opens once.

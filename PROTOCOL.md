@@ -25,6 +25,9 @@ Each command gets exactly one reply: `OK VERB` or `ERR VERB CODE`, where VERB is
 
 A reader may have other codes, as for a wavelength that its lamp can't make. An older reader doesn't know `KEEP`, and refuses it with `SYNTAX`.
 
+## The measurement
+A reader holds on to the measurement of the last `MODE` that it accepted, across reads, `KEEP`, `EJECT`, `ABORT` and `LOAD`. So a `READ` needs no `MODE` of its own. It forgets the measurement when the connection closes.
+
 ## Streams
 A stream isn't a reply, so a command may be sent during one. Some of its lines may still arrive before that command's reply, but none after it. Any line of a stream may be dropped or damaged.
 
