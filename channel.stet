@@ -5,13 +5,18 @@ must only panic explicitly
 import tasks
 import ./errors { Error }
 import ./platereader { Link, LinkId, Reader }
-import ./protocol { Command, Line }
+import ./protocol { Command, Line, Measurement }
 
 // Hanging up makes the reader eject its plate, so that happens however a connection is let go.
 unique type Connection { link: Link, id: LinkId } cleanup Reader.hang_up(id)
 
 // A channel that has its connection has no command that awaits a reply.
-pub unique type Channel { connection: Connection?, timeout: Duration }
+pub unique type Channel {
+  connection: Connection?,
+  timeout: Duration,
+  // The measurement that the reader holds, which is that of the last MODE that it accepted.
+  pub readonly measurement: Measurement? = none,
+}
   // It never closes without hanging up, and never opens again.
   claim every method {
     if @is_open() {
@@ -91,6 +96,7 @@ pub fn Channel.ask(edit self, command: Command) fails Error {
   reply = wait_for(edit connection.link, @timeout, line => answers(line, command))
   @connection = connection
   if reply is :refused(_, code) { fail errors.from_code(code) }
+  if command is :mode(measurement) { @measurement = measurement }
 }
 
 // Waits for a line of a stream, and returns none if none that's wanted comes in time.

@@ -13,7 +13,14 @@ pub data Options {
 type Tray = empty | loaded(Format) | reading
 
 // Dropping a session hangs up, which makes the reader eject any plate.
-pub unique type Session { link: LinkId, channel: Channel, retries: Size, tray: Tray }
+pub unique type Session {
+  link: LinkId,
+  channel: Channel,
+  retries: Size,
+  tray: Tray,
+  // The measurement of the last read that the reader accepted.
+  last_read: Measurement? = none,
+}
   claim every method { @link == old @link and @retries == old @retries }
   // It never closes without hanging up.
   claim every method {
@@ -121,8 +128,11 @@ pub fn Session.start(edit self, wells: Selection, measurement: Measurement) -> R
     fail Error.wrong_format(loaded: format, selected: wells.format)
   }
 
-  @channel.ask(:mode(measurement))
+  // Since the last read, the reader may have accepted another MODE and then refused its READ.
+  is_repeat = @last_read == measurement and @channel.measurement == measurement
+  if not is_repeat { @channel.ask(:mode(measurement)) }
   @channel.ask(:read(wells.wells()))
+  @last_read = measurement
   @tray = :reading
   Read { link: @link, wells }
 }

@@ -545,7 +545,8 @@ Garbler is Reader {
 
 test "a plate isn't read with the last read's settings if its own are refused" {
   var session = loaded()
-  _ = session.read_wells(block("A1", "A1"))
+  started = session.start(block("A1", "A1"), :absorbance(620))
+  _ = session.collect(take started)
   session.load(:wells_96)
   with Reader = (Garbler { verb: "MODE" }) {
     expect session.read_wells(block("A1", "A3")) fails :refused("SYNTAX")
@@ -626,7 +627,7 @@ test "a plate that's kept can be read again, and then ejected" {
   expect describe(session.read_wells(block("B7", "B7"), keep_plate: true)) == "B7=0.0207"
   expect Reader.plate == :wells_96
   session.eject()
-  expect commands_after_read() == ["KEEP", "MODE ABS 450", "READ B7", "KEEP", "EJECT"]
+  expect commands_after_read() == ["KEEP", "READ B7", "KEEP", "EJECT"]
   expect Reader.plate is none
 }
 

@@ -26,7 +26,13 @@ type Step =
   | open_lid
   | close_lid
 
-data Model { plate: Format? = none, is_lid_open: Bool = false, commands: List<Text> = ["HELLO 1"] }
+data Model {
+  plate: Format? = none,
+  is_lid_open: Bool = false,
+  commands: List<Text> = ["HELLO 1"],
+  // The wavelength of each READ that has been sent, and whether the reader accepted it.
+  reads: List<(Int, Bool)> = [],
+}
 
 // Returns the error that the step should fail with, if any.
 fn Model.apply(edit self, step: Step) -> Error? {
@@ -44,10 +50,7 @@ fn Model.apply(edit self, step: Step) -> Error? {
     :read(selected, wavelength, ending) => {
       loaded = @plate else return :no_plate
       if loaded != selected { return :wrong_format(loaded, selected) }
-      @commands.push("MODE ABS {wavelength}")
-      if wavelength == Filter.infrared.wavelength { return :refused("RANGE") }
-      @commands.push("READ A1 H12")
-      if @is_lid_open { return :lid_open }
+      if @start(wavelength) is some(error) { return error }
       @commands.push(match ending {
         :collect => "EJECT"
         :keep => "KEEP"
@@ -79,17 +82,27 @@ fn Model.apply(edit self, step: Step) -> Error? {
   none
 }
 
+fn Model.start(edit self, wavelength: Int) -> Error? {
+  // MODE is left out for a repeat of the last accepted read, unless a refused one changed the mode.
+  is_repeat = @reads.filter(((_, was_accepted)) => was_accepted).last() == (wavelength, true)
+  is_changed = @reads.last() is some((latest, _)) and latest != wavelength
+  if not is_repeat or is_changed {
+    @commands.push("MODE ABS {wavelength}")
+    if wavelength == Filter.infrared.wavelength { return :refused("RANGE") }
+  }
+
+  @commands.push("READ A1 H12")
+  @reads.push((wavelength, not @is_lid_open))
+  if @is_lid_open { :lid_open } else { none }
+}
+
 fn Model.run_series(edit self, reads: [Filter], keep_plate: Bool) -> Error? {
   for at, filter in reads {
-    @commands.push("MODE ABS {filter.wavelength}")
-    if filter is :infrared {
+    if @start(filter.wavelength) is some(error) {
       if at > 0 { @eject() }
-      return :refused("RANGE")
+      return error
     }
 
-    // The lid doesn't move during a step, so this can only stop the first read.
-    @commands.push("READ A1 H12")
-    if @is_lid_open { return :lid_open }
     if at + 1 < reads.size or keep_plate { @commands.push("KEEP") } else { @eject() }
   }
 

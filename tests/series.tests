@@ -230,7 +230,7 @@ test "a reader that has no KEEP can run a series of one read, and gives one tabl
   }
 
   expect commands_after_load()
-    == ["MODE ABS 450", "READ A1", "EJECT", "LOAD 96", "MODE ABS 450", "READ A1", "KEEP ?"]
+    == ["MODE ABS 450", "READ A1", "EJECT", "LOAD 96", "READ A1", "KEEP ?"]
   expect not session.is_open() and Reader.plate is none
 }
 

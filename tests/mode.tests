@@ -1,0 +1,158 @@
+// When a read sends MODE and when it leaves it out, through the names that a user sees.
+
+import platereader {
+  Format, Gain, Measurement, Reader, Reading, Selection, Series, SeriesResults, Session,
+  fake_instrument,
+}
+
+with platereader
+
+fn loaded() -> Session {
+  var session = Session.open(Reader.dial(fake_instrument()))
+  session.load(:wells_96)
+  session
+}
+
+fn one_well(name: Str = "A1", format: Format = :wells_96) -> Selection {
+  var wells = Selection.new(format)
+  wells.add(name) catch e { panic("{e}") }
+  wells
+}
+
+fn read_a1(edit session: Session, measurement: Measurement, keep_plate: Bool = false) -> Reading? {
+  started = session.start(one_well(), measurement)
+  table = session.collect(take started, keep_plate)
+  table.readings.values().first()
+}
+
+fn series_of(measurements: [Measurement], cycles: Int, interval: Duration = 60s) -> Series {
+  Series { wells: one_well(), measurements, cycles, interval }
+}
+
+fn seconds_of(run: SeriesResults) -> List<Int> {
+  run.tables.map(table => (table.elapsed + 500ms) / 1s)
+}
+
+fn readings_of(run: SeriesResults) -> List<Reading> {
+  run.tables.flat_map(table => table.results.readings.values())
+}
+
+fn commands_after_load() -> Text { Reader.commands[2..].join(", ") }
+
+test "a series with one measurement sets it once" {
+  Reader.set_readings("A1", [:value(0.1), :value(0.2), :value(0.3)], :absorbance(450))
+  var session = loaded()
+  run = session.read_series(series_of([:absorbance(450)], cycles: 3))
+  expect readings_of(run) == [:value(0.1), :value(0.2), :value(0.3)]
+  expect seconds_of(run) == [0, 60, 120]
+  expect commands_after_load() == "MODE ABS 450, READ A1, KEEP, READ A1, KEEP, READ A1, EJECT"
+}
+
+test "a series with two measurements sets one before every read" {
+  var session = loaded()
+  _ = session.read_series(series_of([:absorbance(450), :absorbance(620)], cycles: 2))
+  expect commands_after_load()
+    == "MODE ABS 450, READ A1, KEEP, MODE ABS 620, READ A1, KEEP, "
+      + "MODE ABS 450, READ A1, KEEP, MODE ABS 620, READ A1, EJECT"
+}
+
+test "a measurement isn't set again for another plate and other wells" {
+  var session = loaded()
+  _ = read_a1(edit session, :absorbance(450))
+  session.load(:wells_1536)
+  started = session.start(one_well("AF48", :wells_1536), :absorbance(450))
+  expect session.collect(take started).get("AF48") == :value(0.3248)
+  expect commands_after_load() == "MODE ABS 450, READ A1, EJECT, LOAD 1536, READ AF48, EJECT"
+}
+
+fn at_gain(gain: Gain) -> Measurement { :fluorescence(excitation: 485, emission: 528, gain) }
+
+test "another gain is another measurement" {
+  var session = loaded()
+  _ = read_a1(edit session, at_gain(100), keep_plate: true)
+  _ = read_a1(edit session, at_gain(60), keep_plate: true)
+  _ = read_a1(edit session, at_gain(60))
+  expect commands_after_load()
+    == "MODE FLUOR 485 528 100, READ A1, KEEP, MODE FLUOR 485 528 60, READ A1, KEEP, READ A1, EJECT"
+}
+
+test "a measurement isn't set again after a read that was aborted" {
+  var session = loaded()
+  started = session.start(one_well(), :absorbance(450))
+  session.abort(take started)
+  session.load(:wells_96)
+  _ = read_a1(edit session, :absorbance(450))
+  expect commands_after_load() == "MODE ABS 450, READ A1, ABORT, LOAD 96, READ A1, EJECT"
+}
+
+test "a measurement isn't set again after a read that failed" {
+  Reader.open_lid_after("A1")
+  var session = loaded()
+  expect read_a1(edit session, :absorbance(450)) fails :lid_open
+  Reader.close_lid()
+  session.load(:wells_96)
+  _ = read_a1(edit session, :absorbance(450))
+  expect commands_after_load() == "MODE ABS 450, READ A1, ABORT, LOAD 96, READ A1, EJECT"
+}
+
+fn set_two_wavelengths() {
+  Reader.set_readings("A1", [:value(1.2)], :absorbance(450))
+  Reader.set_readings("A1", [:value(0.05)], :absorbance(620))
+}
+
+test "a series doesn't set the measurement of the single read before it" {
+  set_two_wavelengths()
+  var session = loaded()
+  _ = read_a1(edit session, :absorbance(450), keep_plate: true)
+  run = session.read_series(series_of([:absorbance(450), :absorbance(620)], cycles: 1))
+  expect readings_of(run) == [:value(1.2), :value(0.05)]
+  expect commands_after_load()
+    == "MODE ABS 450, READ A1, KEEP, READ A1, KEEP, MODE ABS 620, READ A1, EJECT"
+}
+
+test "a new session sets the measurement again" {
+  var first = loaded()
+  _ = read_a1(edit first, :absorbance(450))
+  first.close()
+  var second = loaded()
+  _ = read_a1(edit second, :absorbance(450))
+  expect commands_after_load()
+    == "MODE ABS 450, READ A1, EJECT, HELLO 1, LOAD 96, MODE ABS 450, READ A1, EJECT"
+}
+
+// Has the reader refuse a READ with each of these measurements.
+fn try_with_lid_open(edit session: Session, measurements: [Measurement]) {
+  Reader.open_lid()
+  for measurement in measurements { expect read_a1(edit session, measurement) fails :lid_open }
+  Reader.close_lid()
+}
+
+test "a plate isn't read with the measurement that a refused read left behind" {
+  set_two_wavelengths()
+  var session = loaded()
+  _ = read_a1(edit session, :absorbance(450), keep_plate: true)
+  try_with_lid_open(edit session, [:absorbance(620)])
+  expect read_a1(edit session, :absorbance(450)) == :value(1.2)
+  expect commands_after_load()
+    == "MODE ABS 450, READ A1, KEEP, MODE ABS 620, READ A1, MODE ABS 450, READ A1, EJECT"
+}
+
+test "a read that was refused sets its measurement again when it's retried" {
+  var session = loaded()
+  try_with_lid_open(edit session, [:absorbance(450)])
+  _ = read_a1(edit session, :absorbance(450))
+  expect commands_after_load() == "MODE ABS 450, READ A1, MODE ABS 450, READ A1, EJECT"
+}
+
+test "refusals that leave the reader with the last read's measurement don't have it set again" {
+  set_two_wavelengths()
+  Reader.refuse_measurement(:absorbance(900), "RANGE")
+  var session = loaded()
+  _ = read_a1(edit session, :absorbance(450), keep_plate: true)
+  try_with_lid_open(edit session, [:absorbance(450), :absorbance(620), :absorbance(450)])
+  expect read_a1(edit session, :absorbance(900)) fails :refused("RANGE")
+  expect read_a1(edit session, :absorbance(450)) == :value(1.2)
+  expect commands_after_load()
+    == "MODE ABS 450, READ A1, KEEP, READ A1, MODE ABS 620, READ A1, MODE ABS 450, READ A1, "
+      + "MODE ABS 900, READ A1, EJECT"
+}
