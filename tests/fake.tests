@@ -159,6 +159,22 @@ test "a measurement is refused every time, and the reader stays in the mode that
   expect ask(edit link, "MODE FLUOR 485 528 60") == "OK MODE"
 }
 
+test "the measurement lasts until the connection closes" {
+  Reader.set_readings("A1", [:value(1)], :absorbance(450))
+  var first = dial_and_load()
+  for command in ["READ A1", "KEEP", "READ A1", "EJECT", "LOAD 96", "READ A1", "ABORT", "LOAD 96"] {
+    expect ask(edit first, command) is some(reply) and reply.starts_with("OK ")
+  }
+
+  expect ask(edit first, "READ A1") == "OK READ"
+  expect next_line(edit first) == "WELL A1 1.0000"
+  Reader.hang_up(first.id())
+
+  var second = dial()
+  expect ask(edit second, "HELLO 1") == "OK HELLO" and ask(edit second, "LOAD 96") == "OK LOAD"
+  expect ask(edit second, "READ A1") == "ERR READ STATE"
+}
+
 // Reads A1 and A2, and returns the stream's lines, with "stall" wherever one was 10 s in coming.
 fn stream_of_read(edit link: Link) -> List<Text> {
   Reader.close_lid()

@@ -1,9 +1,10 @@
 // When a read sends MODE and when it leaves it out, through the names that a user sees.
 
 import platereader {
-  Format, Gain, Measurement, Reader, Reading, Selection, Series, SeriesResults, Session,
-  fake_instrument,
+  Format, Gain, Link, Measurement, Reader, Reading, Selection, Series, SeriesResults, Session,
+  Value, fake_instrument,
 }
+import tasks
 
 with platereader
 
@@ -155,4 +156,103 @@ test "refusals that leave the reader with the last read's measurement don't have
   expect commands_after_load()
     == "MODE ABS 450, READ A1, KEEP, READ A1, MODE ABS 620, READ A1, MODE ABS 450, READ A1, "
       + "MODE ABS 900, READ A1, EJECT"
+}
+
+// Takes 3 s to pass on each MODE, like a reader that moves its optics.
+type SlowOptics {}
+
+SlowOptics is Reader {
+  forward dial, receive, hang_up
+
+  fn send(self, link: Link, line: Str) -> Reader.send {
+    if line.starts_with("MODE ") { _ = tasks.sleep(3s) }
+    Reader.send(link, line)
+  }
+}
+
+test "a fast series catches up on a reader that's slow to set its measurement" {
+  var session = loaded()
+  run = with Reader = (SlowOptics {}) {
+    session.read_series(series_of([:absorbance(450)], cycles: 10, interval: 2s))
+  }
+
+  expect seconds_of(run) == [3, 3, 4, 6, 8, 10, 12, 14, 16, 18]
+}
+
+// Each differs from another in just its kind, one wavelength or its gain.
+const near_misses: List<Measurement> = [
+  :absorbance(485),
+  :absorbance(528),
+  :fluorescence(excitation: 485, emission: 528, gain: 60),
+  :fluorescence(excitation: 486, emission: 528, gain: 60),
+  :fluorescence(excitation: 485, emission: 529, gain: 60),
+  :fluorescence(excitation: 485, emission: 528, gain: 0),
+]
+
+fn modes_sent() -> Int {
+  Reader.commands.count(command => command.starts_with("MODE "))
+}
+
+test "two measurements are the same only if every part of them is" {
+  first = each(near_misses)
+  second = each(near_misses)
+  var session = loaded()
+  _ = read_a1(edit session, first, keep_plate: true)
+  _ = read_a1(edit session, second)
+  expect modes_sent() == if first == second { 1 } else { 2 }
+}
+
+// A place in near_misses. With so few, the steps often name the same one.
+type Choice = Int where 0 <= it < 3
+type Cycles = Int where 1 <= it <= 4
+
+type Step =
+  | read(Choice, keep_plate: Bool)
+  | series(Choice, Cycles, keep_plate: Bool)
+  | abort(Choice)
+  | break_off(Choice)
+  | refuse_read(Choice)
+  | refuse_mode
+  | reopen
+
+test "whatever came before a read, it's made with the measurement that was asked for" (
+  steps: List<Step>,
+) {
+  for at, measurement in near_misses {
+    Reader.set_readings("A1", [:value(Value.units(at))], measurement)
+  }
+
+  Reader.refuse_measurement(:absorbance(900), "RANGE")
+  var session = loaded()
+  for step in steps {
+    if Reader.plate is none { session.load(:wells_96) }
+    modes_before = modes_sent()
+    match step {
+      :read(at, keep_plate) => {
+        expect read_a1(edit session, near_misses[at], keep_plate) == :value(Value.units(at))
+      }
+      :series(at, cycles, keep_plate) => {
+        run = session.read_series(series_of([near_misses[at]], cycles), keep_plate)
+        expect readings_of(run) == List.filled(cycles, Reading.value(Value.units(at)))
+      }
+      :abort(at) => {
+        started = session.start(one_well(), near_misses[at])
+        session.abort(take started)
+      }
+      :break_off(at) => {
+        started = session.start(one_well(), near_misses[at])
+        Reader.open_lid()
+        expect session.collect(take started) fails :lid_open
+        Reader.close_lid()
+      }
+      :refuse_read(at) => try_with_lid_open(edit session, [near_misses[at]])
+      :refuse_mode => expect read_a1(edit session, :absorbance(900)) fails :refused("RANGE")
+      :reopen => {
+        session.close()
+        session = loaded()
+      }
+    }
+
+    expect modes_sent() <= modes_before + 1
+  }
 }
