@@ -25,6 +25,7 @@ pub unique type Channel {
       not (old self).is_open() or Reader.hang_up called
     }
   }
+  claim every method except [ask] { @measurement == old @measurement }
 
 pub fn Channel.new(take link: Link, timeout: Duration) -> Channel {
   id = link.id()
@@ -83,6 +84,13 @@ pub fn Channel.ask(edit self, command: Command) fails Error {
     } else {
       error is :stalled | :disconnected | :canceled
     }
+  }
+
+  // The record of the reader's measurement follows each MODE that it accepts, and nothing else.
+  claim if succeeds and command is :mode(accepted) {
+    @measurement == accepted
+  } else {
+    @measurement == old @measurement
   }
 
   // The connection is only put back after the reply, so every failure before then hangs up.

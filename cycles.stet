@@ -19,6 +19,11 @@ pub fn Session.read_series(edit self, series: Series, keep_plate: Bool = false) 
     is_read_of(series, Session.gather.calls.size, wells, measurement)
   }
 
+  // A series with one measurement sends MODE as its very first command, or not at all.
+  claim before Channel.ask(_, command) {
+    if command is :mode(_) and series.measurements.size == 1 { Channel.ask never called }
+  }
+
   // No read is requested before its cycle is due.
   claim before Session.start(_, _, _) {
     any Clock.monotonic returned began { is_due(series, Session.gather.calls.size, began) }
@@ -80,6 +85,7 @@ fn Session.run_cycles(edit self, series: Series, keep_plate: Bool, edit tables: 
     invariant is_record_of(tables, series) and Session.gather.calls.size == tables.size
     invariant any Clock.monotonic returned first { first == began }
     invariant tables.size <= series.cycles * series.measurements.size
+    invariant if series.measurements is [only] { tables.is_empty() or @would_repeat(only) }
     invariant if tables.is_empty() {
       @tray == old @tray and @is_open() == (old self).is_open() and Channel.ask never called
     } else {

@@ -26,6 +26,10 @@ pub unique type Session {
   claim every method {
     if (old self).is_open() { @is_open() or Reader.hang_up called }
   }
+  // Only starting a read changes what's remembered of measurements.
+  claim every method except [start, read_series, run_cycles, read_next] {
+    @has_measurements_of(old self)
+  }
 
 // A read that's under way. It has to be given back to its session's `collect` or `abort`.
 pub unique type Read { link: LinkId, pub readonly wells: Selection } must finish
@@ -39,6 +43,11 @@ pub fn Session.open(take dialed: Reader.dial, options: Options = Options {}) -> 
       and result.retries == options.retries
       and result.is_ready(:empty)
       and Channel.ask(command: :hello) returned _
+  }
+
+  // A new session takes nothing for granted, so its first read sends MODE.
+  claim if succeeds {
+    result.last_read is none and result.channel.measurement is none
   }
 
   link = match take dialed {
@@ -100,15 +109,32 @@ pub fn Session.eject(edit self) fails Error uses Reader, tasks {
 // Starts to read some wells of the plate that's loaded. If that's refused, the plate stays in.
 pub fn Session.start(edit self, wells: Selection, measurement: Measurement) -> Read fails Error
     uses Reader, tasks {
-  claim if succeeds { identical(result.wells, wells) }
+  claim if succeeds {
+    identical(result.wells, wells) and (old self).is_ready(:loaded(wells.format))
+  }
 
   // These wells are read only once the reader has accepted these settings.
   claim before Channel.ask(_, command) {
     (old self).is_ready(:loaded(wells.format))
       and (command == :mode(measurement)
         or (command == :read(wells.wells())
-          and Channel.ask(command: :mode(measurement)) returned _))
+          and ((old self).would_repeat(measurement)
+            or Channel.ask(command: :mode(measurement)) returned _)))
   }
+
+  // Whatever came before, no plate is read while the reader holds some other measurement.
+  claim before Channel.ask(channel, command) {
+    if command is :read(_) { channel.measurement == measurement }
+  }
+
+  // A repeat sends no MODE, and no read sends a second.
+  claim before Channel.ask(_, command) {
+    if command is :mode(_) {
+      not (old self).would_repeat(measurement) and Channel.ask never called
+    }
+  }
+
+  claim if succeeds { @would_repeat(measurement) } else { @last_read == old @last_read }
 
   // The script gets a read to finish exactly when the reader has agreed to one.
   claim succeeds == Channel.ask(command: :read(wells.wells())) returned _
@@ -180,7 +206,7 @@ pub fn Session.collect(edit self, take started: Read, keep_plate: Bool = false) 
   }
 
   claim before Channel.ask(_, command) {
-    command != if keep_plate { :eject } else { :keep }
+    command is not :mode(_) and command != if keep_plate { :eject } else { :keep }
   }
 
   claim if fails :not_kept(_) { keep_plate }
@@ -235,6 +261,8 @@ fn Session.idle_plate(self) -> Format? {
 
 fn Session.gather(edit self, wells: Selection) -> Results {
   claim if succeeds { is_sound(result, wells) }
+  claim never fails :not_ejected(_) | :not_kept(_)
+  claim before Channel.ask(_, command) { command is :resend(_) }
   claim if fails :refused(code) { was_refused_with(code) }
 
   // It gives up on the checksum after the first try and all of the retries, and no sooner.
@@ -264,7 +292,7 @@ fn Session.gather(edit self, wells: Selection) -> Results {
 fn Session.fill_gaps(edit self, edit received: Received) {
   claim identical(received.requested, old received.requested)
   claim only_adds_what_arrived(old received, received)
-  claim never fails :bad_checksum
+  claim never fails :bad_checksum | :not_ejected(_) | :not_kept(_)
   claim if fails :refused(code) { was_refused_with(code) }
   claim if succeeds { received.lines_missing() == 0 }
   claim if fails :incomplete(missing) {
@@ -287,7 +315,7 @@ fn Session.fill_gaps(edit self, edit received: Received) {
 fn Session.receive_stream(edit self, edit received: Received) {
   claim identical(received.requested, old received.requested)
   claim only_adds_what_arrived(old received, received)
-  claim never fails :bad_checksum
+  claim never fails :bad_checksum | :not_ejected(_) | :not_kept(_)
   claim if fails :refused(code) { was_refused_with(code) }
 
   while received.lines_missing() > 0 {
@@ -311,6 +339,8 @@ fn Session.receive_stream(edit self, edit received: Received) {
 // Ends a read or a series, even in a task that's been canceled. If the reader doesn't agree to,
 // hanging up is the only way left.
 fn Session.end_with(edit self, command: protocol.Command) {
+  proved require command is :keep | :eject | :abort
+
   @tray = :empty
   as_cleanup(() => @channel.ask(command)) catch e {
     @channel.close()
@@ -320,6 +350,15 @@ fn Session.end_with(edit self, command: protocol.Command) {
 
 // Whether a command that needs the tray to be like this may be sent.
 spec fn Session.is_ready(self, tray: Tray) -> Bool { @is_open() and @tray == tray }
+
+// Whether the reader's last accepted read had this measurement, and the reader still holds it.
+spec fn Session.would_repeat(self, measurement: Measurement) -> Bool {
+  @last_read == measurement and @channel.measurement == measurement
+}
+
+spec fn Session.has_measurements_of(self, other: Session) -> Bool {
+  @last_read == other.last_read and @channel.measurement == other.channel.measurement
+}
 
 // Whether a table is for just these wells, and holds only what the reader sent and vouched for.
 spec fn is_sound(table: Results, wells: Selection) -> Bool {
