@@ -1,42 +1,57 @@
 #!/bin/sh
-# Runs a series on a whole 1536-well plate over real TCP, by the real clock.
+# Runs two series on a whole 1536-well plate over real TCP, by the real clock.
 set -e
 work=$(mktemp -d)
 trap 'kill "$reader" 2>/dev/null || true; rm -rf "$work"' EXIT
 stet build demo/kinetic.stet -o "$work/kinetic"
 
-python3 demo/stand_in.py 0 > "$work/commands" &
-reader=$!
-until [ -s "$work/commands" ]; do
-  kill -0 "$reader"
-  sleep 0.1
-done
+# Runs 10 cycles at these wavelengths on a new reader, and checks the tables.
+run_series() {
+  : > "$work/commands"
+  python3 demo/stand_in.py 0 > "$work/commands" &
+  reader=$!
+  until [ -s "$work/commands" ]; do
+    kill -0 "$reader"
+    sleep 0.1
+  done
 
-address=$(sed -n 's/^listening on //p' "$work/commands")
-"$work/kinetic" --reader "$address" --format wells-1536 --cycles 10 --interval 300ms 450 620 \
-  > "$work/tables"
-wait "$reader"
+  address=$(sed -n 's/^listening on //p' "$work/commands")
+  "$work/kinetic" --reader "$address" --format wells-1536 --cycles 10 --interval 300ms "$@" \
+    > "$work/tables"
+  wait "$reader"
 
-# Each read's values are 1 more than the last's, and no cycle is early.
-awk -F '\t' '
-  {
-    read = int((NR - 1) / 1536)
-    row = int((NR - 1) % 1536 / 48) + 1
-    column = (NR - 1) % 48 + 1
-    well = sprintf("%s%c%d", row > 26 ? "A" : "", 65 + (row - 1) % 26, column)
-    value = well == "B2" ? "over range" : sprintf("%d.%02d%02d", read, row, column)
-    cycle = int(read / 2)
-    if ($1 != cycle || $2 < 300 * cycle || $3 !~ (read % 2 ? 620 : 450) || $4 != well || $5 != value) {
-      print "wrong line " NR ": " $0
-      exit 1
+  # Each read's values are 1 more than the last's, and no cycle is early.
+  awk -F '\t' -v listed="$*" '
+    BEGIN { count = split(listed, wavelengths, " ") }
+    {
+      read = int((NR - 1) / 1536)
+      row = int((NR - 1) % 1536 / 48) + 1
+      column = (NR - 1) % 48 + 1
+      well = sprintf("%s%c%d", row > 26 ? "A" : "", 65 + (row - 1) % 26, column)
+      value = well == "B2" ? "over range" : sprintf("%d.%02d%02d", read, row, column)
+      cycle = int(read / count)
+      wavelength = wavelengths[read % count + 1]
+      if ($1 != cycle || $2 < 300 * cycle || $3 !~ wavelength || $4 != well || $5 != value) {
+        print "wrong line " NR ": " $0
+        exit 1
+      }
     }
-  }
-  END { if (NR != 20 * 1536) exit 1 }
-' "$work/tables"
+    END { if (NR != 10 * count * 1536) exit 1 }
+  ' "$work/tables"
+}
 
+run_series 450 620
 {
   printf 'HELLO 1\nLOAD 1536\n'
   for _ in $(seq 9); do printf 'MODE ABS 450\nKEEP\nMODE ABS 620\nKEEP\n'; done
   printf 'MODE ABS 450\nKEEP\nMODE ABS 620\nEJECT\n'
+} > "$work/expected"
+grep -v -e '^listening ' -e '^READ ' -e '^RESEND ' "$work/commands" | diff "$work/expected" -
+
+run_series 450
+{
+  printf 'HELLO 1\nLOAD 1536\nMODE ABS 450\n'
+  for _ in $(seq 9); do printf 'KEEP\n'; done
+  printf 'EJECT\n'
 } > "$work/expected"
 grep -v -e '^listening ' -e '^READ ' -e '^RESEND ' "$work/commands" | diff "$work/expected" -
