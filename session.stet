@@ -262,6 +262,7 @@ fn Session.idle_plate(self) -> Format? {
 fn Session.gather(edit self, wells: Selection) -> Results {
   claim if succeeds { is_sound(result, wells) }
   claim never fails :not_ejected(_) | :not_kept(_)
+  claim if fails :stalled | :disconnected { not @is_open() }
   claim before Channel.ask(_, command) { command is :resend(_) }
   claim if fails :refused(code) { was_refused_with(code) }
 
@@ -293,6 +294,7 @@ fn Session.fill_gaps(edit self, edit received: Received) {
   claim identical(received.requested, old received.requested)
   claim only_adds_what_arrived(old received, received)
   claim never fails :bad_checksum | :not_ejected(_) | :not_kept(_)
+  claim if fails :stalled | :disconnected { not @is_open() }
   claim if fails :refused(code) { was_refused_with(code) }
   claim if succeeds { received.lines_missing() == 0 }
   claim if fails :incomplete(missing) {
@@ -316,6 +318,7 @@ fn Session.receive_stream(edit self, edit received: Received) {
   claim identical(received.requested, old received.requested)
   claim only_adds_what_arrived(old received, received)
   claim never fails :bad_checksum | :not_ejected(_) | :not_kept(_)
+  claim if fails :stalled | :disconnected { not @is_open() }
   claim if fails :refused(code) { was_refused_with(code) }
 
   while received.lines_missing() > 0 {
@@ -340,6 +343,9 @@ fn Session.receive_stream(edit self, edit received: Received) {
 // hanging up is the only way left.
 fn Session.end_with(edit self, command: protocol.Command) {
   proved require command is :keep | :eject | :abort
+  claim @tray == :empty
+  claim succeeds == @is_open()
+  claim succeeds == Channel.ask(command: command) returned _
 
   @tray = :empty
   as_cleanup(() => @channel.ask(command)) catch e {
