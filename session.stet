@@ -261,6 +261,10 @@ fn Session.idle_plate(self) -> Format? {
 
 fn Session.gather(edit self, wells: Selection) -> Results {
   claim if succeeds { is_sound(result, wells) }
+  claim if succeeds {
+    every well: Well { result.readings.has(well) == wells.has(well) }
+  }
+
   claim never fails :not_ejected(_) | :not_kept(_)
   claim if fails :stalled | :disconnected { not @is_open() }
   claim before Channel.ask(_, command) { command is :resend(_) }
