@@ -22,3 +22,25 @@ One small bug, which fails loudly. No reader that kept to PROTOCOL.md got a wron
 4. **A late stream is taken for the next read's.** README.md trusts the reader not to send one. A reader that repeated the last read's lines and `END` after the next `OK READ` gave cycle 1 the value of cycle 0 (0.0005 for 508.8744), with no warning. Nothing in a line or a checksum says which read it's from.
 5. **A reader that forgets its measurement ends a series at its second read.** README.md trusts it to remember. One that refused a `READ` with no `MODE` before it gave `:refused("STATE")`, and the plate was ejected.
 6. **A user's test can miss a refusal that it set up.** As README.md says, `refuse_measurement` on the measurement that was just read doesn't stop the next read, which succeeded.
+
+## 2027-01-07, at ca2fe9c
+A second look at the same code, where the first didn't go. It found another form of the padding bug, and no other bug. No table held a wrong value.
+
+### What was tried
+- **Thirty sessions at once over TCP,** 300 in all, each mixing formats, blocks, five measurements, single reads, aborts and series. The reader's values depended on its measurement. It dropped 3% of its lines, and refused 12% of `MODE`s and `READ`s. All 3,712 tables were right, and only the refusals caused failures.
+- **Tasks and timing over TCP:** sessions opened in one task and used in another, 300 reopenings straight after a close, a stream that's still running at `RESEND`, and a cancel or a deadline while the reader takes 7 or 8 s to eject. A series also survived a pause longer than `timeout`, by SIGSTOP or by a busy task.
+- **Size:** 2,880 reads of a whole 1536-well plate in one series took 15 s and 280 MB, and didn't slow down. Every well's time course then took 0.15 s in all.
+- **As a user, in a new project:** two fakes, faults set from a second task, work between `start` and `collect`, a series of six days, and README.md's kinetic run under `simulate`. Also odd arguments to both demos, and `stet release` of the package, which passes.
+
+### Bugs
+1. **A reader that pads its wells' names can never be read either.** This is the first review's bug in a second place, so a fix for values alone would miss it.
+   - Input: `demo --reader … A1`, where the reader answers `READ A1` and each `RESEND A1` with `WELL A01 450.0101` and `END 622e27d1`.
+   - Right answer: A1 reads 450.0101. NOTES.md says that a padded column names the same well, PROTOCOL.md doesn't forbid it, and that checksum is the CRC-32 of that line.
+   - What happened: three `RESEND A1`, then `ABORT`, which ejected the plate, and "the read's values didn't match its checksum". With `A1` and its checksum, the read works.
+
+### For the owner to decide
+1. **The demo loses a finished table if the tray sticks.** A reader that answered `ERR EJECT JAMMED` made it print just "the read finished, but the plate may still be in the reader". The table is in `:not_ejected`, but neither the demo nor README.md's first script looks there. The reader's code isn't in the failure at all. Should the examples print the table, and the failure keep the code?
+2. **A script can't tell where its plate is after a series fails with no tables.** A lid that's open beforehand leaves the plate in, and one that opens during the first read ejects it. Both gave `:lid_open`, no tables and an open session, and no call reports the plate without trying to move or read it. That matters to a script that retries, or sends an arm for the plate.
+3. **The fake's read only advances inside `collect`.** With `stall_after("A1", 70s)` and ten minutes of other work after `start`, `collect` still failed with `:stalled`. A lid that was opened ten minutes after `start` failed a read of three wells. A real reader would have finished both, so a script that works during a read can't be tested for its timing.
+4. **A call that's waiting on the fake doesn't see what a second task does to it.** A stall of an hour that was changed to end at 6 s still gave `:stalled` at 30 s. A lid that was opened at 5 s, during a wait for a dropped checksum, was only noticed at 30 s.
+5. **A function that drives two readers can't be tested on the fake.** As README.md says, every address leads to one reader, so the second session got `BUSY`. Using the first session inside a second fake's `with` gave `:disconnected`, and left its plate in the first fake.
