@@ -1,12 +1,12 @@
 #!/bin/sh
-# Runs two series on a whole 1536-well plate over real TCP, by the real clock.
+# Runs two series on a whole 1536-well plate over real TCP, by the real clock. Then it stops a
+# series with each of SIGINT and SIGTERM.
 set -e
 work=$(mktemp -d)
 trap 'kill "$reader" 2>/dev/null || true; rm -rf "$work"' EXIT
 stet build demo/kinetic.stet -o "$work/kinetic"
 
-# Runs 10 cycles at these wavelengths on a new reader, and checks the tables.
-run_series() {
+start_reader() {
   : > "$work/commands"
   python3 demo/stand_in.py 0 > "$work/commands" &
   reader=$!
@@ -16,6 +16,11 @@ run_series() {
   done
 
   address=$(sed -n 's/^listening on //p' "$work/commands")
+}
+
+# Runs 10 cycles at these wavelengths on a new reader, and checks the tables.
+run_series() {
+  start_reader
   "$work/kinetic" --reader "$address" --format wells-1536 --cycles 10 --interval 300ms "$@" \
     > "$work/tables"
   wait "$reader"
@@ -55,3 +60,16 @@ run_series 450
   printf 'EJECT\n'
 } > "$work/expected"
 grep -v -e '^listening ' -e '^READ ' -e '^RESEND ' "$work/commands" | diff "$work/expected" -
+
+for signal in INT TERM; do
+  start_reader
+  if python3 test/interrupt.py "$signal" "$work/commands" 2 \
+    "$work/kinetic" --reader "$address" --cycles 30 --interval 2s 450 \
+    > "$work/tables" 2> "$work/error"; then exit 1; fi
+  wait "$reader"
+
+  { yes 0 | head -n 96; yes 1 | head -n 96; } > "$work/expected"
+  cut -f 1 "$work/tables" | diff -q "$work/expected" -
+  grep -q 'the series failed with 2 tables finished: the task was canceled' "$work/error"
+  [ "$(tail -n 1 "$work/commands")" = EJECT ]
+done

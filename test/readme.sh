@@ -2,22 +2,38 @@
 # Builds README.md's first script in a new project, with just the grants that README.md names, and
 # runs README.md's tests of it. Then it checks that the fake fails a test that sends a command too
 # early, and that the script is refused if a failure could leave its read unfinished. Last, it
-# builds and tests README.md's kinetic run, which needs the clock as well.
+# builds README.md's kinetic run, which needs the clock as well, stops it by signals, and tests it.
 set -e
 package=$PWD
 work=$(mktemp -d)
-trap 'rm -rf "$work"' EXIT
+trap 'kill "$reader" 2>/dev/null || true; rm -rf "$work"' EXIT
 cd "$work"
 
+# Prints one of README.md's samples, counting from 1, with a port that's free.
+sample() {
+  awk -v wanted="$1" '/^```/ { fences++; next } fences == 2 * wanted - 1' "$package/README.md" |
+    sed "s/5025/$PORT/"
+}
+
+start_reader() {
+  : > commands
+  python3 "$package/demo/stand_in.py" "$PORT" > commands &
+  reader=$!
+  until [ -s commands ]; do
+    kill -0 "$reader"
+    sleep 0.1
+  done
+}
+
 mkdir src
-awk '/^```/ { fences++; next } fences == 1' "$package/README.md" > src/main.stet
+sample 1 > src/main.stet
 cp "$package/package.stet" .
-printf '\nlimits src/main.stet\n  may connect to 127.0.0.1:5025\n' >> package.stet
+printf '\nlimits src/main.stet\n  may connect to 127.0.0.1:%s\n' "$PORT" >> package.stet
 stet add "$package" lab/platereader || [ $? = 3 ]  # That means that it still needs its grants.
 echo '  may use network, tasks' >> package.stet
 stet build -o script
 
-awk '/^```/ { fences++; next } fences == 3' "$package/README.md" > src/main.tests
+sample 2 > src/main.tests
 stet test
 
 cat >> src/main.tests <<'END'
@@ -36,12 +52,24 @@ mv misuse src/main.stet
 if stet build -o script > refusal 2>&1; then exit 1; fi
 grep -q 'not-finished' refusal
 
-awk '/^```/ { fences++; next } fences == 5' "$package/README.md" > src/main.stet
+sample 3 > src/main.stet
 if stet build -o script > refusal 2>&1; then exit 1; fi
 grep -q 'may use .*Clock' refusal
 sed 's/may use network, tasks$/&, Clock/' package.stet > granted
 mv granted package.stet
 stet build -o script
 
-awk '/^```/ { fences++; next } fences == 7' "$package/README.md" > src/main.tests
+for signal in INT TERM; do
+  start_reader
+  if python3 "$package/test/interrupt.py" "$signal" commands 2 ./script > printed 2> error; then
+    exit 1
+  fi
+  wait "$reader"
+
+  [ "$(cut -d ' ' -f 2 printed)" = 0.0101 ]
+  grep -q 'the series failed with 2 tables finished: the task was canceled' error
+  [ "$(tail -n 1 commands)" = EJECT ]
+done
+
+sample 4 > src/main.tests
 stet test
