@@ -2,10 +2,13 @@
 
 import grants { FakePeer }
 import sockets
-import system { FakeEnv }
+import system { FakeEnv, FakeLog }
 import /tests/wire { Wire }
 
-with Net = FakePeer {}, Env = FakeEnv.new(), Signals = sockets.FakeSignals.new()
+with Net = FakePeer {},
+  Env = FakeEnv.new(),
+  Log = FakeLog.new(),
+  Signals = sockets.FakeSignals.new()
 
 fn run_demo(cycles: Int) -> u8 {
   Env.trusts_arguments = true
@@ -16,4 +19,25 @@ fn run_demo(cycles: Int) -> u8 {
 test "every cycle's table is printed" with Net = Wire.new() {
   expect run_demo(cycles: 3) == 0
   expect Console.print.calls.size == 3 * 96
+}
+
+// With 10 ms for each line, a read takes a second, so three cycles take just over five.
+type Milliseconds = Int where 0 <= it <= 5000
+
+test "whenever a signal comes, the plate comes out and every finished table is printed" (
+  delay: Milliseconds,
+  is_ctrl_c: Bool,
+  is_tray_stuck: Bool,
+) with Net = Wire.new() {
+  Net.pace = 10ms
+  if is_tray_stuck { Net.ignored = ["EJECT", "ABORT"] }
+  Signals.after(1ms * delay, if is_ctrl_c { :int } else { :term })
+  expect run_demo(cycles: 3) != 0
+  expect Log.lines is [report] and report.contains("the task was canceled")
+
+  // A read that's followed by KEEP or EJECT was finished.
+  commands = Net.commands.join(", ")
+  finished = commands.count("H12, KEEP") + commands.count("H12, EJECT")
+  expect Console.print.calls.size == 96 * finished and finished >= (delay + 900) / 2000
+  expect Net.close called
 }

@@ -4,11 +4,16 @@
 import crc
 import net
 import sim
+import tasks
 
 // It serves one connection. Well B7 reads 0.0207, and so on.
 pub type Wire {
   // Every command that it has been sent, oldest first.
   pub readonly commands: List<Text> = [],
+  // How long each line takes to come.
+  pub pace: Duration = 0s,
+  // The commands that never get a reply, by their verbs.
+  pub ignored: List<Text> = [],
   // The line of each well in the latest read.
   lines: Map<Text, Text> = Map(),
   // What the driver has yet to read, and how much of that it needs to have the latest reply.
@@ -34,8 +39,9 @@ pub Wire is Net {
 
   // To the simulator, :timed_out means that there's nothing yet.
   fn read(edit self, _connection: net.Conn, edit into: List<u8>, max_bytes: Int) -> Net.read {
-    count = min(@unread.size, max_bytes)
-    if count == 0 { return :timed_out }
+    if @unread.is_empty() { return :timed_out }
+    if @pace > 0s and tasks.sleep(@pace) is not :woke { return :canceled }
+    count = min(@unread.find_or_end('\n') + 1, min(@unread.size, max_bytes))
     into.extend(@unread[..count])
     @unread.remove_range(0, count)
     @reply_bytes_unread -= count
@@ -45,6 +51,7 @@ pub Wire is Net {
 
 fn Wire.answer(edit self, words: [Str]) {
   (verb, names) = (words[0], words[1..])
+  if @ignored.has(verb) { return }
   @unread.extend("OK {verb}\n")
   @reply_bytes_unread = @unread.size
   if verb == "READ" { @lines = Map.of(names, name => (name, usual_line(name))) }
