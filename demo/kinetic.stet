@@ -1,5 +1,6 @@
 // A script that uses a series. It reads a whole plate's absorbance, cycle after cycle, and prints a
-// line for each reading with its cycle, time in milliseconds, measurement and well.
+// line for each reading with its cycle, time in milliseconds, measurement and well. Ctrl-C or
+// SIGTERM ends it early, and it then prints the tables that were finished.
 //
 //     kinetic --reader 127.0.0.1:5025 --cycles 30 --interval 1m 450 620
 
@@ -9,6 +10,7 @@ import platereader {
   Format, Nanometers, Reader, Selection, Series, SeriesError, SeriesResults, Session,
 }
 import settings
+import sockets
 import tls
 
 // Reads the absorbance of a whole plate, at intervals.
@@ -37,6 +39,17 @@ fn print_tables(run: SeriesResults) {
   }
 }
 
+fn run_and_print(instrument: grants.Peer, series: Series) {
+  var session = Session.open(Reader.dial(instrument))
+  session.load(series.wells.format)
+  run = session.read_series(series) catch SeriesError(error) {
+    print_tables(error.finished)
+    fail error
+  }
+
+  print_tables(run)
+}
+
 fn main() -> u8 {
   arguments = cli.read<Arguments>("kinetic") catch e { return cli.report(e) }
   series = Series {
@@ -48,14 +61,10 @@ fn main() -> u8 {
 
   instrument = grants.peer_plaintext(arguments.reader.host, arguments.reader.port)
   with Tls = tls.Off {}, Reader = (platereader.Tcp {}) {
-    var session = Session.open(Reader.dial(instrument))
-    session.load(arguments.format)
-    run = session.read_series(series) catch SeriesError(error) {
-      print_tables(error.finished)
-      fail error
-    }
-
-    print_tables(run)
+    // The driver limits its own wait for the plate, and a limit here could cut the printing short.
+    (_, received) =
+      sockets.until_signal([:int, :term], forever, () => run_and_print(instrument, series))
+    if received is some(signal) { Signals.exit_with_signal(signal) }
   }
 
   0

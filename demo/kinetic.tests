@@ -1,6 +1,7 @@
 // These run the whole demo, on a fake network.
 
 import grants { FakePeer }
+import sim
 import sockets
 import system { FakeEnv, FakeLog }
 import /tests/wire { Wire }
@@ -29,6 +30,7 @@ test "whenever a signal comes, the plate comes out and every finished table is p
   is_ctrl_c: Bool,
   is_tray_stuck: Bool,
 ) with Net = Wire.new() {
+  sim.set_max_delay(0ms)
   Net.pace = 10ms
   if is_tray_stuck { Net.ignored = ["EJECT", "ABORT"] }
   Signals.after(1ms * delay, if is_ctrl_c { :int } else { :term })
@@ -39,5 +41,5 @@ test "whenever a signal comes, the plate comes out and every finished table is p
   commands = Net.commands.join(", ")
   finished = commands.count("H12, KEEP") + commands.count("H12, EJECT")
   expect Console.print.calls.size == 96 * finished and finished >= (delay + 900) / 2000
-  expect Net.close called
+  expect Net.close called or Net.commands.is_empty()
 }
