@@ -1,15 +1,11 @@
 // These run the whole demo, on a fake network.
 
-import grants { FakePeer }
 import sim
 import sockets
 import system { FakeEnv, FakeLog }
 import /tests/wire { Wire }
 
-with Net = FakePeer {},
-  Env = FakeEnv.new(),
-  Log = FakeLog.new(),
-  Signals = sockets.FakeSignals.new()
+with Net = Wire.new(), Env = FakeEnv.new(), Log = FakeLog.new(), Signals = sockets.FakeSignals.new()
 
 fn run_demo(cycles: Int) -> u8 {
   Env.trusts_arguments = true
@@ -17,7 +13,7 @@ fn run_demo(cycles: Int) -> u8 {
   main()
 }
 
-test "every cycle's table is printed" with Net = Wire.new() {
+test "every cycle's table is printed" {
   expect run_demo(cycles: 3) == 0
   expect Console.print.calls.size == 3 * 96
 }
@@ -29,7 +25,7 @@ test "whenever a signal comes, the plate comes out and every finished table is p
   delay: Milliseconds,
   is_ctrl_c: Bool,
   is_tray_stuck: Bool,
-) with Net = Wire.new() {
+) {
   sim.set_max_delay(0ms)
   Net.pace = 10ms
   if is_tray_stuck { Net.ignored = ["EJECT", "ABORT"] }
@@ -41,5 +37,5 @@ test "whenever a signal comes, the plate comes out and every finished table is p
   commands = Net.commands.join(", ")
   finished = commands.count("H12, KEEP") + commands.count("H12, EJECT")
   expect Console.print.calls.size == 96 * finished and finished >= (delay + 900) / 2000
-  expect Net.close called or Net.commands.is_empty()
+  expect Net.peer.open == 0
 }

@@ -2,6 +2,7 @@
 // bytes, so it can test Tcp and a demo's `main`.
 
 import crc
+import grants { FakePeer }
 import net
 import sim
 import tasks
@@ -14,6 +15,16 @@ pub type Wire {
   pub pace: Duration = 0s,
   // The commands that never get a reply, by their verbs.
   pub ignored: List<Text> = [],
+  // The code that each of these commands is refused with, by its verb.
+  pub refusals: Map<Text, Text> = Map(),
+  pub line_ending: Text = "\n",
+  // The lid opens just after this well's line.
+  pub lid_opens_after: Text? = none,
+  // What's to go wrong, each with the number of its stream, counting from 1.
+  pub damage: List<(Int, Damage)> = [],
+  // This only opens and closes the connection.
+  pub readonly peer: FakePeer = FakePeer {},
+  streams_sent: Int = 0,
   // The line of each well in the latest read.
   lines: Map<Text, Text> = Map(),
   // What the driver has yet to read, and how much of that it needs to have the latest reply.
@@ -21,17 +32,48 @@ pub type Wire {
   reply_bytes_unread: Int = 0,
 }
 
+// A byte is counted back from the stream's end, so 0 is its last LF. With no new value, it's lost.
+pub type Damage = byte(from_end: Int, becomes: u8?) | text(sent: Text, becomes: Text)
+
 pub fn Wire.new() -> Wire { Wire {} }
 
 pub Wire is Net {
-  forward connect, close, listen, listen_as, accept, connect_public, write_pieces, write_counted,
-    read_some, peek, write_some, wait_for_any, wait_for_close, bytes_written, unacked_bytes,
-    peer_key, cancel_on_close, shutdown, cancel_holder, reset_on_close, is_open, keep_open,
+  forward listen,
+    listen_as,
+    accept,
+    connect_public,
+    write_pieces,
+    write_counted,
+    read_some,
+    peek,
+    write_some,
+    wait_for_any,
+    wait_for_close,
+    bytes_written,
+    unacked_bytes,
+    peer_key,
+    cancel_on_close,
+    shutdown,
+    cancel_holder,
+    reset_on_close,
+    is_open,
+    keep_open,
     attach_to_task
+
+  fn connect(edit self, host: net.Host, port: net.Port) -> Net.connect {
+    with Net = edit @peer { Net.connect(host, port) }
+  }
+
+  fn close(edit self, connection: net.Conn) {
+    with Net = edit @peer { Net.close(connection) }
+  }
 
   fn write(edit self, _connection: net.Conn, bytes: [u8]) -> Net.write {
     command = bytes.utf8_lossy().trim_suffix("\n")
-    if @reply_bytes_unread > 0 { Sim.fail("{command} was sent while another awaited its reply") }
+    if @reply_bytes_unread > 0 {
+      Sim.fail("{command} was sent while another awaited its reply")
+    }
+
     @commands.push(command)
     @answer(command.words().list())
     :sent
@@ -52,15 +94,43 @@ pub Wire is Net {
 fn Wire.answer(edit self, words: [Str]) {
   (verb, names) = (words[0], words[1..])
   if @ignored.has(verb) { return }
-  @unread.extend("OK {verb}\n")
+  reply: Text = if @refusals.get(verb) is some(code) { "ERR {verb} {code}" } else { "OK {verb}" }
+  @unread.extend(reply + @line_ending)
   @reply_bytes_unread = @unread.size
+  if @refusals.has(verb) { return }
   if verb == "READ" { @lines = Map.of(names, name => (name, usual_line(name))) }
-  if verb == "READ" or verb == "RESEND" { @stream(names) }
+  if verb == "READ" or verb == "RESEND" { @send_stream(names) }
 }
 
-fn Wire.stream(edit self, names: [Str]) {
-  for name in names { @unread.extend(@lines.get(name) else panic("{name} isn't being read")) }
-  @unread.extend("END {crc.crc32(0, @lines.values().join("")).hex(8)}\n")
+fn Wire.send_stream(edit self, names: [Str]) {
+  @streams_sent += 1
+  var bytes = @sound_stream(names).replace("\n", @line_ending).into_bytes()
+  for (stream, damage) in @damage {
+    if stream != @streams_sent { continue }
+    match damage {
+      :byte(from_end, some(byte)) => bytes[bytes.size - 1 - from_end] = byte
+      :byte(from_end, none) => _ = bytes.remove(bytes.size - 1 - from_end)
+      :text(sent, becomes) => {
+        if not bytes.contains(sent) { Sim.fail("stream {stream} doesn't have {sent}") }
+        bytes = bytes.replace(sent, becomes)
+      }
+    }
+  }
+
+  @unread.extend(bytes)
+}
+
+fn Wire.sound_stream(edit self, names: [Str]) -> Text {
+  var stream = ""
+  for name in names {
+    stream.add(@lines.get(name) else panic("{name} isn't being read"))
+    if @lid_opens_after == name {
+      @refusals["RESEND"] = "LID_OPEN"
+      return "{stream}FAULT LID_OPEN\n"
+    }
+  }
+
+  "{stream}END {crc.crc32(0, @lines.values().join("")).hex(8)}\n"
 }
 
 fn usual_line(name: Str) -> Text {
