@@ -4,7 +4,7 @@
 import grants
 import platereader { Format, Options, Reader, Reading, Results, Selection, Series, Session, Value }
 import tls
-import ./wire { Wire }
+import ./wire { Damage, Wire }
 
 with Net = Wire.new(), Tls = tls.Off {}, Reader = platereader.Tcp {}
 
@@ -70,4 +70,56 @@ test "an open lid is reported even if the LF after its FAULT is changed" {
   expect read_wells(edit session, a1_to("A3")) fails :lid_open
   expect session.is_open()
   expect commands_after_load() == "MODE ABS 450, READ A1 A2 A3, RESEND A2 A3, ABORT"
+}
+
+table Ending | bytes: Str {
+  lf         | "\n"
+  cr_lf      | "\r\n"
+}
+
+// Damages one byte of the first stream of A1 to A3, or else drops A2 and damages the second stream.
+fn one_byte(place: Int, becomes: u8?, ending: Ending, is_resent: Bool) -> List<(Int, Damage)> {
+  well_bytes = "WELL A1 0.0101{ending.bytes}".size
+  end_bytes = "END 01234567{ending.bytes}".size
+  if not is_resent {
+    return [(1, :byte(place % (3 * well_bytes + end_bytes), becomes))]
+  }
+
+  [
+    (1, :text("WELL A2 0.0102{ending.bytes}", "")),
+    (2, :byte(place % (well_bytes + end_bytes), becomes)),
+  ]
+}
+
+test "no byte of a stream fails a series by being lost, or by becoming one that means something" {
+  ending = each(Ending.all)
+  becomes: u8? = each(none, '\n', '\r', ' ', '-', '0', '2', 'A', 0xe2)
+  Net.line_ending = ending.bytes
+  Net.damage = one_byte(each(0..62), becomes, ending, is_resent: each(false, true))
+  expect_three_right_tables()
+}
+
+test "no byte of a stream fails a series, whatever it becomes" (
+  place: u8,
+  becomes: u8,
+  ending: Ending,
+  is_resent: Bool,
+) {
+  Net.line_ending = ending.bytes
+  Net.damage = one_byte(place, becomes, ending, is_resent)
+  expect_three_right_tables()
+}
+
+test "a reply counts whatever comes before it on its line, and however much" (
+  noise: List<u8>,
+  ending: Ending,
+) {
+  Net.line_ending = ending.bytes
+  Net.noise = List.filled(each(0, 250, 5000), u8('0')) + noise.filter(byte => byte != '\n')
+  expect_three_right_tables()
+
+  // This makes the longest reply that there can be.
+  code = "X".repeat(256 - "ERR LOAD ".size)
+  Net.refusals["LOAD"] = code
+  expect loaded() fails platereader.Error(:refused(given)) and given == code
 }

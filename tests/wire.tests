@@ -7,7 +7,7 @@ import net
 import sim
 import tasks
 
-// It serves one connection. Well B7 reads 0.0207, and so on.
+// It serves one connection at a time. Well B7 reads 0.0207, and so on.
 pub type Wire {
   // Every command that it has been sent, oldest first.
   pub readonly commands: List<Text> = [],
@@ -18,6 +18,8 @@ pub type Wire {
   // The code that each of these commands is refused with, by its verb.
   pub refusals: Map<Text, Text> = Map(),
   pub line_ending: Text = "\n",
+  // What comes before each reply, on the same line.
+  pub noise: List<u8> = [],
   // The lid opens just after this well's line.
   pub lid_opens_after: Text? = none,
   // What's to go wrong, each with the number of its stream, counting from 1.
@@ -95,7 +97,7 @@ fn Wire.answer(edit self, words: [Str]) {
   (verb, names) = (words[0], words[1..])
   if @ignored.has(verb) { return }
   reply: Text = if @refusals.get(verb) is some(code) { "ERR {verb} {code}" } else { "OK {verb}" }
-  @unread.extend(reply + @line_ending)
+  @unread.extend(concat([@noise, reply, @line_ending]))
   @reply_bytes_unread = @unread.size
   if @refusals.has(verb) { return }
   if verb == "READ" { @lines = Map.of(names, name => (name, usual_line(name))) }
