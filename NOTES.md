@@ -16,6 +16,7 @@
 10. My plate stays in after a read only if I asked for that or my series is still going, and closing the session always ejects it.
 11. A series with one measurement sends `MODE` once at most, however many cycles it has.
 12. A session's first read always sends `MODE`.
+13. With the usual options, one changed or lost byte in a stream never fails a read.
 
 ## Other rules
 - A column may be padded to two digits, so B07 is B7. Names are printed without padding.
@@ -31,7 +32,7 @@
 - Between starting a read and ending it, the session's other commands fail with `:read_in_progress`.
 - Missing lines are asked for when the checksum's line arrives, or after `timeout` without a useful line. The read fails with `:incomplete` after `retries` requests in a row that bring none of them.
 - If the checksum doesn't match, the whole read is asked for again, up to `retries` times. A read that fails gives no partial table.
-- A reply is never asked for again, and has to be a line of its own. One that runs into a stream's line whose ending was damaged counts as lost.
+- A reply is never asked for again. A line of any length that ends with the awaited reply, whether `OK` or `ERR`, counts as that reply, and whatever comes before it on that line counts as dropped. A reply that's itself damaged counts as lost.
 - If a reply is overdue, or the task is canceled while it waits for one, the session is closed for good. A task that's canceled while it waits for a read's lines still aborts the read, and its session stays open if the reader agrees.
 - A script that's canceled or runs past its own deadline while it dials gets `:canceled`, and not `:unreachable`.
 - A session is also closed for good if its connection is lost, or if the reader refuses an abort.

@@ -29,7 +29,7 @@ A reader may have other codes, as for a wavelength that its lamp can't make. An 
 A reader holds on to the measurement of the last `MODE` that it accepted, across reads, `KEEP`, `EJECT`, `ABORT` and `LOAD`. So a `READ` needs no `MODE` of its own. It forgets the measurement when the connection closes.
 
 ## Streams
-A stream isn't a reply, so a command may be sent during one. Some of its lines may still arrive before that command's reply, but none after it. Any line of a stream may be dropped or damaged.
+A stream isn't a reply, so a command may be sent during one. Some of its lines may still arrive before that command's reply, but none after it. Any line of a stream may be dropped or damaged. If its ending is, a reply may run into it, so the driver takes a line that ends with the reply as that reply.
 
 | Line | What it means |
 |-|-|

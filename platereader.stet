@@ -11,7 +11,6 @@ must only panic explicitly
 
 import grants
 import net
-import streams
 import tasks
 import ./channel { Channel }
 import ./errors
@@ -60,7 +59,7 @@ pub port Reader {
 pub unique type Link = tcp(Socket) | numbered(Int)
 pub type LinkId = tcp(net.ConnId) | numbered(Int)
 
-pub unique type Socket { connection: net.Conn, lines: streams.LineReader, unread: List<u8> }
+pub unique type Socket { connection: net.Conn, unread: List<u8> }
 
 pub fn Link.id(self) -> LinkId {
   match self {
@@ -73,14 +72,12 @@ pub fn Link.id(self) -> LinkId {
 pub data Tcp {}
 
 const read_bytes = 4096
+const max_bytes_with_ending = protocol.max_line_bytes + "\r\n".size
 
 pub Tcp is Reader {
   fn dial(self, instrument: grants.Peer) -> Reader.dial uses network {
     connection = instrument.connect() catch e { return :unreachable(e) }
-
-    // A LineReader's limit counts the line's ending too.
-    lines = streams.LineReader.new(protocol.max_line_bytes + "\r\n".size)
-    :connected(:tcp(Socket { connection, lines, unread: [] }))
+    :connected(:tcp(Socket { connection, unread: [] }))
   }
 
   fn send(self, link: Link, line: Str) -> Reader.send uses network.io, tasks {
@@ -100,12 +97,7 @@ pub Tcp is Reader {
   fn receive(self, edit link: Link) -> Reader.receive uses network.io {
     if edit link is not :tcp(socket) { panic("another provider dialed this link") }
     loop {
-      // A line that's too long has been damaged, so it's skipped as if it had been dropped.
-      has_line = socket.lines.next_from_buffer(edit socket.unread, ended: false) catch _ {
-        continue
-      }
-
-      if has_line { return :line(socket.lines.line().utf8_lossy()) }
+      if socket.next_line() is some(line) { return :line(line) }
       match Net.read(socket.connection, edit socket.unread, read_bytes) {
         :ok(_) => {}
         :closed | :malformed => return :closed
@@ -119,4 +111,24 @@ pub Tcp is Reader {
     :tcp(connection) = link else panic("another provider dialed this link")
     Net.close(connection)
   }
+}
+
+// Returns the next line that has all arrived. One that's too long has been damaged, so it's skipped
+// as if it had been dropped, unless it ends with a reply.
+fn Socket.next_line(edit self) -> Text? {
+  while @unread.find('\n') is some(end) {
+    bytes = @unread[..end].last_items(max_bytes_with_ending)
+    line = (bytes.strip_suffix("\r") else bytes).utf8_lossy()
+    @unread.remove_range(0, end + 1)
+    if end < max_bytes_with_ending or protocol.parse_line(line) is :accepted(_) | :refused(_, _) {
+      return line
+    }
+  }
+
+  // Only a line's end matters, and this much of it still shows that it was too long.
+  if @unread.size > max_bytes_with_ending {
+    @unread.remove_range(0, @unread.size - max_bytes_with_ending)
+  }
+
+  none
 }

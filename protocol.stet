@@ -84,18 +84,22 @@ pub fn Command.line(self) -> Text {
   @verb() + arguments
 }
 
-// Returns none for a line that's been damaged.
+// Returns none for a line that's been damaged. If a stream's line loses its ending, the next reply
+// runs into it. So a line that ends with a reply is that reply, and the rest of it is dropped.
 pub fn parse_line(line: Str) -> Line? {
-  // A reply is recognized by its words, and nothing else is taken for one.
+  // A reply is recognized by the words that end the line, and nothing else is taken for one.
   spec words = line.word_list()
-  claim (result is :accepted(_)) == (words.size == 2 and words[0] == "OK")
-  claim (result is :refused(_, _)) == (words.size == 3 and words[0] == "ERR")
-  claim if result is :accepted(verb) { verb == words[1] }
-  claim if result is :refused(verb, code) { verb == words[1] and code == words[2] }
+  spec count = words.size
+  spec is_ok = count >= 2 and words[count - 2].ends_with("OK")
+  spec is_err = count >= 3 and words[count - 3].ends_with("ERR")
+  claim (result is :accepted(_)) == is_ok
+  claim (result is :refused(_, _)) == (is_err and not is_ok)
+  claim if result is :accepted(verb) { verb == words[count - 1] }
+  claim if result is :refused(verb, code) { verb == words[count - 2] and code == words[count - 1] }
 
   match line.words().list() {
-    ["OK", verb] => :accepted(verb)
-    ["ERR", verb, code] => :refused(verb, code)
+    [.., status, verb] if status.ends_with("OK") => :accepted(verb)
+    [.., status, verb, code] if status.ends_with("ERR") => :refused(verb, code)
     ["WELL", name, reading] => {
       // The largest format has every name. Whether this well was asked for is decided later.
       well = Format.wells_1536.well(name) catch _ { return none }

@@ -25,10 +25,19 @@ test parse_line {
   "FAULT LID_OPEN"    => :fault("LID_OPEN")
 }
 
+test "a reply that has run into a stream's line is still that reply" {
+  start = each("END 0a1b2c3d", "END 0a1b2c3d*", "WELL A1 OVER\r", "FAULT LAMP_ERR ", "FAULT HOOK ")
+  expect parse_line("{start}OK KEEP") == :accepted("KEEP")
+  expect parse_line("{start}ERR RESEND HOOK") == :refused("RESEND", "HOOK")
+}
+
 test "a damaged line isn't parsed" {
   line = each(
     "",
     "OK",
+    "OK READ*WELL A1 0.0412",
+    "END 0a1b2c3d*0K KEEP",
+    "END 0a1b2c3d*ERR KEEP",
     "WELL A1",
     "WELL AG1 1.0000",
     "WELL A1 0.04123",

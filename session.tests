@@ -74,6 +74,14 @@ test "noise and another command's reply aren't taken for the reply" {
   expect session.load(:wells_96) fails :lid_open
 }
 
+test "a line that doesn't end with the whole reply isn't taken for it" {
+  var session = open()
+  line = each("OK LOAD*", "*0K LOAD", "OK LOAD*OK HELLO", "*ERR LOAD", "*ERR MODE LOAD")
+  Reader.receive.answer_next(:line(line))
+  Reader.stall()
+  expect session.load(:wells_96) fails :stalled
+}
+
 test "a script's own deadline isn't reported as a stall" {
   var session = open()
   Reader.stall()
