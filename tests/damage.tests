@@ -123,3 +123,37 @@ test "a reply counts whatever comes before it on its line, and however much" (
   Net.refusals["LOAD"] = code
   expect loaded() fails platereader.Error(:refused(given)) and given == code
 }
+
+// Changes a well's line in one stream, so that its value is wrong but it looks sound.
+fn wrong_digit(stream: Int, name: Str, digit: Int = 9) -> (Int, Damage) {
+  (stream, :text("WELL {name} 0.", "WELL {name} {digit}."))
+}
+
+fn resends() -> Int { Net.commands.count(command => command.starts_with("RESEND")) }
+
+test "a whole 1536-well plate is read though another well is wrong in each try" {
+  Net.damage = [
+    wrong_digit(1, "A1"),
+    wrong_digit(2, "B2"),
+    wrong_digit(3, "C3"),
+    wrong_digit(4, "D4"),
+  ]
+  wells = Selection.whole_plate(:wells_1536)
+  var session = loaded(:wells_1536)
+  expect is_right(read_wells(edit session, wells), wells) and resends() <= 3
+}
+
+test "two retries are enough if a well, the checksum and another well are wrong in turn" {
+  Net.damage = [wrong_digit(1, "A1"), (2, :checksum(flipped: 1)), wrong_digit(3, "A2")]
+  wells = Selection.whole_plate(:wells_1536)
+  var session = loaded(:wells_1536, Options { retries: 2 })
+  expect is_right(read_wells(edit session, wells), wells) and resends() == 2
+}
+
+test "a well that's wrong in all four tries fails the read, which is aborted" {
+  digits = each([9, 9, 9, 9], [1, 2, 3, 4])
+  Net.damage = List.filled_by(4, at => wrong_digit(at + 1, "A1", digits[at]))
+  var session = loaded(:wells_1536)
+  expect read_wells(edit session, Selection.whole_plate(:wells_1536)) fails :bad_checksum
+  expect resends() == 3 and Net.commands.last() == "ABORT"
+}

@@ -34,8 +34,12 @@ pub type Wire {
   reply_bytes_unread: Int = 0,
 }
 
-// A byte is counted back from the stream's end, so 0 is its last LF. With no new value, it's lost.
-pub type Damage = byte(from_end: Int, becomes: u8?) | text(sent: Text, becomes: Text)
+pub type Damage =
+  // 0 is the stream's last LF. With no new value, the byte is lost.
+  | byte(from_end: Int, becomes: u8?)
+  | text(sent: Text, becomes: Text)
+  // These bits of the checksum are flipped.
+  | checksum(flipped: u32)
 
 pub fn Wire.new() -> Wire { Wire {} }
 
@@ -116,6 +120,7 @@ fn Wire.send_stream(edit self, names: [Str]) {
         if not bytes.contains(sent) { Sim.fail("stream {stream} doesn't have {sent}") }
         bytes = bytes.replace(sent, becomes)
       }
+      :checksum(flipped) => bytes = bytes.replace(@checksum().hex(8), (@checksum() ^ flipped).hex(8))
     }
   }
 
@@ -132,8 +137,10 @@ fn Wire.sound_stream(edit self, names: [Str]) -> Text {
     }
   }
 
-  "{stream}END {crc.crc32(0, @lines.values().join("")).hex(8)}\n"
+  "{stream}END {@checksum().hex(8)}\n"
 }
+
+fn Wire.checksum(self) -> u32 { crc.crc32(0, @lines.values().join("")) }
 
 fn usual_line(name: Str) -> Text {
   letters = name.bytes.count(byte => byte.is_letter())
