@@ -157,3 +157,46 @@ test "a well that's wrong in all four tries fails the read, which is aborted" {
   expect read_wells(edit session, Selection.whole_plate(:wells_1536)) fails :bad_checksum
   expect resends() == 3 and Net.commands.last() == "ABORT"
 }
+
+type WrongDigit = Int where 1 <= it <= 9
+
+// The lines of a read of A1 to A4 are numbered from 0, so line 4 is the checksum's.
+fn wrong_line(line: Int, stream: Int, digit: WrongDigit) -> (Int, Damage) {
+  if line == 4 {
+    (stream, :checksum(u32(digit)))
+  } else {
+    wrong_digit(stream, "A{line + 1}", digit)
+  }
+}
+
+test "a read survives each line being wrong in one try, and a sound try ends it at once" {
+  // Try 0 never happens.
+  wrong_in = List.filled_by(5, _ => each(0..=4))
+  for line, stream in wrong_in { Net.damage.push(wrong_line(line, stream, digit: 9)) }
+  wells = a1_to("A4")
+  var session = loaded(options: Options { retries: each(2, 3) })
+  expect is_right(read_wells(edit session, wells), wells)
+  expect resends() == if not wrong_in.has(1) { 0 } else if not wrong_in.has(2) { 1 } else { 2 }
+}
+
+type Retries = Int where 0 <= it <= 5
+
+test "however often lines are wrong, a read gives the right table or none, in `retries` more tries" (
+  digits: [[WrongDigit?; 5]; 6],
+  retries: Retries,
+) {
+  for at, lines in digits {
+    for line, digit in lines {
+      if digit is some(wrong) { Net.damage.push(wrong_line(line, at + 1, wrong)) }
+    }
+  }
+
+  wells = a1_to("A4")
+  var session = loaded(options: Options { retries })
+  table = read_wells(edit session, wells) catch :bad_checksum {
+    expect resends() == retries and Net.commands.last() == "ABORT"
+    return
+  }
+
+  expect is_right(table, wells) and resends() <= retries
+}
