@@ -31,7 +31,7 @@
 - If a read breaks off for a reason other than the lid, the driver asks the reader to confirm the code, since its line may have been damaged. If the reader has no such fault, the read goes on.
 - Between starting a read and ending it, the session's other commands fail with `:read_in_progress`.
 - Missing lines are asked for when the checksum's line arrives, or after `timeout` without a useful line. The read fails with `:incomplete` after `retries` requests in a row that bring none of them.
-- If the checksum doesn't match, the whole read is asked for again, up to `retries` times. A read that fails gives no partial table.
+- If the checksum doesn't match, the whole read is asked for again, up to `retries` times. A try that matches its own checksum ends the read. From the third try on, one that doesn't is put to a vote with the two before it: each well, and the checksum, is taken from two tries that agree, or else from the latest. That table is given if it matches that checksum. A read that fails gives no partial table.
 - A reply is never asked for again. A line of any length that ends with the awaited reply, whether `OK` or `ERR`, counts as that reply, and whatever comes before it on that line counts as dropped. A reply that's itself damaged counts as lost.
 - If a reply is overdue, or the task is canceled while it waits for one, the session is closed for good. A task that's canceled while it waits for a read's lines still aborts the read, and its session stays open if the reader agrees.
 - A script that's canceled or runs past its own deadline while it dials gets `:canceled`, and not `:unreachable`.

@@ -123,6 +123,44 @@ pub fn Received.results(self) -> Results? {
   Results { format: @requested.format, readings }
 }
 
+// Puts together what most of three tries had for each line. Where all three differ, it's the
+// last's.
+pub fn majority(first: Received, second: Received, last: Received) -> Received {
+  claim identical(result.requested, last.requested)
+
+  // A line that's wrong in just one of the tries is outvoted.
+  claim every well, _ in last.readings {
+    is_majority(
+      result.readings.get(well),
+      first.readings.get(well),
+      second.readings.get(well),
+      last.readings.get(well),
+    )
+  }
+
+  claim is_majority(result.checksum, first.checksum, second.checksum, last.checksum)
+  claim every well, _ in result.readings { last.readings.has(well) }
+
+  var voted = Received.new(last.requested)
+  for well, reading in last.readings {
+    voted.readings[well] = agreed(first.readings.get(well), second.readings.get(well)) else reading
+  }
+
+  voted.checksum = agreed(first.checksum, second.checksum) else last.checksum
+  voted
+}
+
+fn agreed<T: Equal + Copy>(a: T?, b: T?) -> T? {
+  if a == b { a } else { none }
+}
+
+// Whether a line is one of three, and is the one that two of them share if there is one.
+spec fn is_majority<T: Exact + Equal>(line: T?, a: T?, b: T?, c: T?) -> Bool {
+  (line == a or line == b or line == c)
+    and (if a is not none and (a == b or a == c) { line == a })
+    and (if b is not none and b == c { line == b })
+}
+
 spec fn Received.has_every_well(self) -> Bool {
   every well: Well {
     if @requested.has(well) { @readings.has(well) }

@@ -271,12 +271,20 @@ fn Session.gather(edit self, wells: Selection) -> Results {
   claim if fails :refused(code) { was_refused_with(code) }
 
   // It gives up on the checksum after the first try and all of the retries, and no sooner.
-  claim Received.results.calls.size <= old @retries + 1
-  claim if fails :bad_checksum { Received.results.calls.size == old @retries + 1 }
+  spec tries = old @retries + 1
+  claim Session.fill_gaps.calls.size <= tries
+  claim if fails :bad_checksum { Session.fill_gaps.calls.size == tries }
+
+  // By then it has checked each try, and a vote after each but the first two.
+  spec votes = max(tries - 2, 0)
+  claim if fails :bad_checksum {
+    results.majority.calls.size == votes and Received.results.calls.size == tries + votes
+  }
 
   // A try that gives a table is the last.
   claim if Received.results returned some(_) { succeeds }
 
+  var earlier = List<Received>()
   for attempt in 0..=@retries {
     // A checksum can't say which line was damaged, so they're all asked for again.
     if attempt > 0 { @channel.ask(:resend(wells.wells())) }
@@ -288,6 +296,14 @@ fn Session.gather(edit self, wells: Selection) -> Results {
       prove every well, reading in table.readings { received.readings.get(well) == reading }
       return table
     }
+
+    // A large read may never have a try with no damage, but it's seldom the same line twice.
+    if earlier is [first, second] {
+      if results.majority(first, second, received).results() is some(table) { return table }
+      _ = earlier.remove(0)
+    }
+
+    earlier.push(received)
   }
 
   fail Error.bad_checksum

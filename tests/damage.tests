@@ -200,3 +200,14 @@ test "however often lines are wrong, a read gives the right table or none, in `r
 
   expect is_right(table, wells) and resends() <= retries
 }
+
+test "a later three tries can outvote a well that was wrong in two of the first three" {
+  Net.damage = [
+    wrong_digit(1, "A1"),
+    wrong_digit(2, "A1"),
+    wrong_digit(3, "A2"),
+    wrong_digit(4, "A3"),
+  ]
+  var session = loaded()
+  expect is_right(read_wells(edit session, a1_to("A3")), a1_to("A3")) and resends() == 3
+}

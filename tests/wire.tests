@@ -120,7 +120,8 @@ fn Wire.send_stream(edit self, names: [Str]) {
         if not bytes.contains(sent) { Sim.fail("stream {stream} doesn't have {sent}") }
         bytes = bytes.replace(sent, becomes)
       }
-      :checksum(flipped) => bytes = bytes.replace(@checksum().hex(8), (@checksum() ^ flipped).hex(8))
+      :checksum(flipped) =>
+        bytes = bytes.replace(@checksum().hex(8), (@checksum() ^ flipped).hex(8))
     }
   }
 
