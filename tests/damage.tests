@@ -211,3 +211,33 @@ test "a later three tries can outvote a well that was wrong in two of the first 
   var session = loaded()
   expect is_right(read_wells(edit session, a1_to("A3")), a1_to("A3")) and resends() == 3
 }
+
+test "a line that's padded with zeros is read at the first try" {
+  (line, checksum, reading): (Str, u32, Reading) = each(
+    ("WELL A1 0012.5000", 0x962366d6, :value(12.5)),
+    ("WELL A01 450.0101", 0x622e27d1, :value(450.0101)),
+    ("WELL A01 -00.0300", 0x99bf2455, :value(-0.03)),
+    ("WELL A01 OVER", 0xfae9a147, :over_range),
+  )
+
+  Net.written["A1"] = line
+  var session = loaded()
+  expect read_wells(edit session, a1_to("A1")).get("A1") == reading
+  expect Net.checksum() == checksum and commands_after_load() == "MODE ABS 450, READ A1, EJECT"
+}
+
+test "a padded line that's damaged is asked for again" {
+  Net.written["A1"] = "WELL A1 0012.5000"
+  Net.damage = [(1, :text("0012.5000", "0012.5001"))]
+  var session = loaded()
+  expect read_wells(edit session, a1_to("A1")).get("A1") == :value(12.5)
+  expect commands_after_load() == "MODE ABS 450, READ A1, RESEND A1, EJECT"
+}
+
+test "a padded line that's always damaged fails the read" {
+  Net.written["A1"] = "WELL A1 0012.5000"
+  Net.damage = List.filled_by(4, at => (at + 1, :text("0012.5000", "0012.5001")))
+  var session = loaded()
+  expect read_wells(edit session, a1_to("A1")) fails :bad_checksum
+  expect commands_after_load() == "MODE ABS 450, READ A1, RESEND A1, RESEND A1, RESEND A1, ABORT"
+}

@@ -17,6 +17,8 @@ pub type Wire {
   pub ignored: List<Text> = [],
   // The code that each of these commands is refused with, by its verb.
   pub refusals: Map<Text, Text> = Map(),
+  // What it writes for these wells, in place of their usual lines.
+  pub written: Map<Text, Text> = Map(),
   pub line_ending: Text = "\n",
   // What comes before each reply, on the same line.
   pub noise: List<u8> = [],
@@ -104,7 +106,7 @@ fn Wire.answer(edit self, words: [Str]) {
   @unread.extend(concat([@noise, reply, @line_ending]))
   @reply_bytes_unread = @unread.size
   if @refusals.has(verb) { return }
-  if verb == "READ" { @lines = Map.of(names, name => (name, usual_line(name))) }
+  if verb == "READ" { @lines = Map.of(names, name => (name, (@written.get(name) else usual_line(name)) + "\n")) }
   if verb == "READ" or verb == "RESEND" { @send_stream(names) }
 }
 
@@ -141,10 +143,10 @@ fn Wire.sound_stream(edit self, names: [Str]) -> Text {
   "{stream}END {@checksum().hex(8)}\n"
 }
 
-fn Wire.checksum(self) -> u32 { crc.crc32(0, @lines.values().join("")) }
+pub fn Wire.checksum(self) -> u32 { crc.crc32(0, @lines.values().join("")) }
 
 fn usual_line(name: Str) -> Text {
   letters = name.bytes.count(byte => byte.is_letter())
   row = 26 * (letters - 1) + Int(name[letters - 1] - 'A') + 1
-  "WELL {name} 0.{row.zero_pad(2)}{name[letters..].pad_start(2, '0')}\n"
+  "WELL {name} 0.{row.zero_pad(2)}{name[letters..].pad_start(2, '0')}"
 }
