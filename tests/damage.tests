@@ -2,7 +2,9 @@
 // while another awaits its reply.
 
 import grants
-import platereader { Format, Options, Reader, Reading, Results, Selection, Series, Session, Value }
+import platereader {
+  Format, Options, Reader, Reading, Results, Selection, Series, Session, Value, Well,
+}
 import tls
 import ./wire { Damage, Wire }
 
@@ -79,16 +81,9 @@ table Ending | bytes: Str {
 
 // Damages one byte of the first stream of A1 to A3, or else drops A2 and damages the second stream.
 fn one_byte(place: Int, becomes: u8?, ending: Ending, is_resent: Bool) -> List<(Int, Damage)> {
-  well_bytes = "WELL A1 0.0101{ending.bytes}".size
-  end_bytes = "END 01234567{ending.bytes}".size
-  if not is_resent {
-    return [(1, :byte(place % (3 * well_bytes + end_bytes), becomes))]
-  }
-
-  [
-    (1, :text("WELL A2 0.0102{ending.bytes}", "")),
-    (2, :byte(place % (well_bytes + end_bytes), becomes)),
-  ]
+  damage = Damage.byte(place, becomes)
+  if not is_resent { return [(1, damage)] }
+  [(1, :text("WELL A2 0.0102{ending.bytes}", "")), (2, damage)]
 }
 
 test "no byte of a stream fails a series by being lost, or by becoming one that means something" {
@@ -240,4 +235,35 @@ test "a padded line that's always damaged fails the read" {
   var session = loaded()
   expect read_wells(edit session, a1_to("A1")) fails :bad_checksum
   expect commands_after_load() == "MODE ABS 450, READ A1, RESEND A1, RESEND A1, RESEND A1, ABORT"
+}
+
+// The longest value leaves room for this many in a line.
+type Zeros = Int where 0 <= it <= 225
+
+data PaddedWell { well: Well, reading: Reading, is_column_padded: Bool, zeros: Zeros }
+
+fn PaddedWell.line(self) -> Text {
+  row = @well.name().trim_chars(ascii_set("0123456789"))
+  column = @well.column.zero_pad(if @is_column_padded { 2 } else { 1 })
+  :value(value) = @reading else return "WELL {row}{column} OVER"
+  sign = if value < 0 { "-" } else { "" }
+  "WELL {row}{column} {sign}{"0".repeat(@zeros)}{value.text().trim_prefix("-")}"
+}
+
+test "however its lines are padded, a read gives what was measured, even with a damaged byte" (
+  contents: List<PaddedWell>,
+  damage: (u16, u8?)?,
+) {
+  var wells = Selection.new(:wells_1536), measured = Map<Well, Reading>()
+  for padded in contents {
+    wells.add(padded.well.name())
+    measured[padded.well] = padded.reading
+    Net.written[padded.well.name()] = padded.line()
+  }
+
+  if damage is some((place, becomes)) { Net.damage = [(1, :byte(place, becomes))] }
+  var session = loaded(:wells_1536)
+  expect read_wells(edit session, wells).readings == measured
+  expect Net.commands[3] == "READ" + wells.wells().map(well => " {well}").join("")
+  expect damage is not none or resends() == 0
 }

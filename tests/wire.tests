@@ -37,7 +37,7 @@ pub type Wire {
 }
 
 pub type Damage =
-  // 0 is the stream's last LF. With no new value, the byte is lost.
+  // 0 is the stream's last LF, and the count wraps around. With no new value, the byte is lost.
   | byte(from_end: Int, becomes: u8?)
   | text(sent: Text, becomes: Text)
   // These bits of the checksum are flipped.
@@ -116,8 +116,8 @@ fn Wire.send_stream(edit self, names: [Str]) {
   for (stream, damage) in @damage {
     if stream != @streams_sent { continue }
     match damage {
-      :byte(from_end, some(byte)) => bytes[bytes.size - 1 - from_end] = byte
-      :byte(from_end, none) => _ = bytes.remove(bytes.size - 1 - from_end)
+      :byte(from_end, some(byte)) => bytes[bytes.size - 1 - from_end % bytes.size] = byte
+      :byte(from_end, none) => _ = bytes.remove(bytes.size - 1 - from_end % bytes.size)
       :text(sent, becomes) => {
         if not bytes.contains(sent) { Sim.fail("stream {stream} doesn't have {sent}") }
         bytes = bytes.replace(sent, becomes)
