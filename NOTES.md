@@ -8,7 +8,7 @@
 2. A name outside the chosen format is refused, and never taken for some other well.
 3. A block covers exactly the wells between its corners, inclusive.
 4. A finished read holds exactly one value or flag for every well that I asked for, and nothing for any other.
-5. The values that I get are the ones that the reader measured, whichever lines were dropped or damaged.
+5. The values that I get are the ones that the reader measured, however its lines are padded, and whichever were dropped or damaged.
 6. No command is sent while another still awaits its reply.
 7. Every read that I start ends by being collected or aborted.
 8. Each table holds only what the reader measured in that read, with the measurement that I asked for.
@@ -19,7 +19,7 @@
 13. With the usual options, one changed or lost byte in a stream never fails a read.
 
 ## Other rules
-- A column may be padded to two digits, so B07 is B7. Names are printed without padding.
+- A column may be padded to two digits, so B07 is B7. Names are printed and sent without padding.
 - Lowercase names are refused, since some labs use a to f for rows 27 to 32.
 - A block's corners may be any opposite pair, in either order. A well that's chosen twice is read once.
 - Wells are read and listed in plate order, row by row. A read of no wells gives an empty table.

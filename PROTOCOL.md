@@ -38,7 +38,9 @@ A stream isn't a reply, so a command may be sent during one. Some of its lines m
 | `END 0a1b2c3d` | The stream is over, and this is the read's checksum. |
 | `FAULT LID_OPEN` | The read has broken off, for the reason in this code. Any `RESEND` is refused with the same code. |
 
-A well is measured once in a read, so it has the same line each time that it's sent. The checksum is the CRC-32 (as in zip) of the `WELL` lines of the whole read, in the order of the `READ`, each with one LF. It's written as eight hex digits, and is the same at the end of every `RESEND`.
+A reader may put zeros before a value's whole part, after any minus sign, and may pad a column to two digits. So `WELL A01 -00.0300` says that A1 reads -0.0300. The driver sends names without padding.
+
+A well is measured once in a read, so it has the same line each time that it's sent. The checksum is the CRC-32 (as in zip) of the `WELL` lines of the whole read as the reader wrote them, padding included, in the order of the `READ`, each with one LF. It's written as eight hex digits, and is the same at the end of every `RESEND`.
 
 ## Hanging up
 When the connection closes, the reader gives up any read and ejects the plate.

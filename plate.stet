@@ -51,10 +51,18 @@ pub fn Well.name(self) -> Text {
   claim spells(result.bytes, self)
   claim result.bytes == printed_name(self)
 
+  @spelling(is_padded: false)
+}
+
+// Returns the well's name, with its column padded to two digits or not.
+internal fn Well.spelling(self, is_padded: Bool) -> Text {
+  claim spells(result.bytes, self)
+  claim result.bytes == if is_padded { padded_name(self) } else { printed_name(self) }
+
   var name = ""
   if @row > 26 { name.push('A') }
   name.push(u8('A' + (@row - 1) % 26))
-  if @column >= 10 { name.push(u8('0' + @column / 10)) }
+  if is_padded or @column >= 10 { name.push(u8('0' + @column / 10)) }
   name.push(u8('0' + @column % 10))
   name
 }
@@ -98,14 +106,12 @@ pub spec fn spells(name: [u8], well: Well) -> Bool {
 }
 
 // Of a well's spellings, the one whose column isn't padded.
-pub spec fn printed_name(well: Well) -> [u8] {
-  letters: [u8] = if well.row <= 26 {
-    [u8('A' + well.row - 1)]
-  } else {
-    ['A', u8('A' + well.row - 27)]
-  }
+pub spec fn printed_name(well: Well) -> [u8] { row_letters(well) + decimal(well.column) }
 
-  letters + decimal(well.column)
+pub spec fn padded_name(well: Well) -> [u8] { row_letters(well) + zero_padded(well.column, 2) }
+
+spec fn row_letters(well: Well) -> [u8] {
+  if well.row <= 26 { [u8('A' + well.row - 1)] } else { ['A', u8('A' + well.row - 27)] }
 }
 
 spec fn spells_column(digits: [u8], column: Int) -> Bool {

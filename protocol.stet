@@ -18,6 +18,14 @@ pub type Value = Decimal(4)
 
 pub type Reading = value(Value) | over_range
 
+// A reading as the reader wrote it, which is what its checksum is of.
+pub data Written {
+  reading: Reading,
+  is_column_padded: Bool = false,
+  // How many zeros were put before a value's whole part.
+  zeros: Size = 0,
+}
+
 pub type Command =
   | hello
   | load(Format)
@@ -31,7 +39,7 @@ pub type Command =
 pub type Line =
   | accepted(verb: Text)
   | refused(verb: Text, code: Text)
-  | well(Well, Reading)
+  | well(Well, Written)
   | end(checksum: u32)
   | fault(code: Text)
 
@@ -100,10 +108,14 @@ pub fn parse_line(line: Str) -> Line? {
   match line.words().list() {
     [.., status, verb] if status.ends_with("OK") => :accepted(verb)
     [.., status, verb, code] if status.ends_with("ERR") => :refused(verb, code)
-    ["WELL", name, reading] => {
+    ["WELL", name, word] => {
       // The largest format has every name. Whether this well was asked for is decided later.
       well = Format.wells_1536.well(name) catch _ { return none }
-      :well(well, try parse_reading(reading))
+      :well(well, Written {
+        reading: try parse_reading(word),
+        is_column_padded: name.bytes is [.., '0', _],
+        zeros: padding_zeros(word),
+      })
     }
     ["END", digits] if digits.size == 8 => :end(try u32.of(try digits.parse_digits(16)))
     ["FAULT", code] => :fault(code)
@@ -115,49 +127,55 @@ fn parse_reading(word: Str) -> Reading? {
   if word == "OVER" { :over_range } else { :value(try Value.read(word)) }
 }
 
-// The lines are written out again from what was parsed, so the checksum vouches for the values
-// that a script gets, and not just for the bytes that arrived.
-pub fn checksum(readings: Map<Well, Reading>) -> u32 {
-  claim result == checksum_of(readings)
+fn padding_zeros(word: Str) -> Size {
+  digits = word.trim_prefix("-").bytes
+  var zeros: Size = 0
+  while digits[zeros..] is ['0', '0'..='9', ..] { zeros += 1 }
+  zeros
+}
+
+// Returns the checksum of these wells' lines, or none if one is missing. The lines are written out
+// again from what was parsed, so the checksum vouches for the values that a script gets, and not
+// just for the bytes that arrived.
+pub fn checksum(wells: [Well], lines: Map<Well, Written>) -> u32? {
+  claim (result is not none) == wells.all(well => lines.has(well))
+  claim if result is some(sum) { sum == checksum_of(wells, lines) }
 
   var sum: u32 = 0
-  spec entries = readings.entry_list()
-  spec var done = 0
-  for well, reading in readings {
-    invariant sum == crc.crc32_of(0, lines_of(entries[..done]))
+  for at, well in wells {
+    invariant sum == checksum_of(wells[..at], lines)
 
-    sum = crc.crc32(sum, well_line(well, reading))
-    spec done += 1
+    sum = crc.crc32(sum, well_line(well, try lines.get(well)))
   }
 
   sum
 }
 
-fn well_line(well: Well, reading: Reading) -> Text {
-  claim result.bytes == line_of(well, reading)
+fn well_line(well: Well, written: Written) -> Text {
+  claim result.bytes == line_of(well, written)
 
-  word: Text = match reading {
-    :value(value) => value.text()
-    :over_range => "OVER"
-  }
-
-  "WELL {well} {word}\n"
+  name = well.spelling(written.is_column_padded)
+  :value(value) = written.reading else return "WELL {name} OVER\n"
+  sign = if value < 0 { "-" } else { "" }
+  "WELL {name} {sign}{"0".repeat(written.zeros)}{value.text().trim_prefix("-")}\n"
 }
 
 // The checksum as PROTOCOL.md defines it: the CRC-32 of every well's line, in order.
-pub spec fn checksum_of(readings: Map<Well, Reading>) -> u32 {
-  crc.crc32_of(0, lines_of(readings.entry_list()))
+pub spec fn checksum_of(wells: [Well], lines: Map<Well, Written>) -> u32 {
+  crc.crc32_of(0, wells.flat_map(well => {
+    if lines.get(well) is some(written) { line_of(well, written) } else { [] }
+  }))
 }
 
-spec fn lines_of(entries: [MapEntry<Well, Reading>]) -> [u8] {
-  entries.flat_map(entry => line_of(entry.key, entry.value))
-}
-
-spec fn line_of(well: Well, reading: Reading) -> [u8] {
-  word = match reading {
-    :value(value) => fixed_point_text(value.units, 4)
+spec fn line_of(well: Well, written: Written) -> [u8] {
+  name = if written.is_column_padded { plate.padded_name(well) } else { plate.printed_name(well) }
+  word = match written.reading {
+    :value(value) => {
+      sign: [u8] = if value.units < 0 { ['-'] } else { [] }
+      sign + List.filled(written.zeros, u8('0')) + fixed_point_text(value.units.abs(), 4)
+    }
     :over_range => "OVER".bytes
   }
 
-  "WELL ".bytes + plate.printed_name(well) + [' '] + word + ['\n']
+  "WELL ".bytes + name + [' '] + word + ['\n']
 }

@@ -18,11 +18,23 @@ test Command.line {
 test parse_line {
   "OK LOAD"           => :accepted("LOAD")
   "ERR LOAD LID_OPEN" => :refused("LOAD", "LID_OPEN")
-  "WELL A1 0.0412"    => :well(a1, :value(0.0412))
-  "WELL A2 -0.0030"   => :well(a2, :value(-0.003))
-  "WELL AF48 OVER"    => :well(af48, :over_range)
   "END 0a1b2c3d"      => :end(0x0a1b2c3d)
   "FAULT LID_OPEN"    => :fault("LID_OPEN")
+}
+
+test "a well's line is parsed along with its padding" {
+  (line, well, written): (Str, Well, Written) = each(
+    ("WELL A1 0.0412", a1, Written { reading: :value(0.0412) }),
+    ("WELL A2 -0.0030", a2, Written { reading: :value(-0.003) }),
+    ("WELL AF48 OVER", af48, Written { reading: :over_range }),
+    (
+      "WELL A02 -000.0030",
+      a2,
+      Written { reading: :value(-0.003), is_column_padded: true, zeros: 2 },
+    ),
+  )
+
+  expect parse_line(line) == :well(well, written)
 }
 
 test "a reply that has run into a stream's line is still that reply" {
@@ -53,13 +65,27 @@ test "a damaged line isn't parsed" {
 
 // The expected checksum was worked out with zlib.
 test "the checksum matches the example in PROTOCOL.md" {
-  readings =
-    Map<Well, Reading>.of_pairs([(a1, :value(0.0412)), (a2, :value(1.25)), (af48, :over_range)])
-  expect checksum(readings) == 0xd111f35e
+  lines = Map<Well, Written>.of_pairs([
+    (a1, Written { reading: :value(0.0412) }),
+    (a2, Written { reading: :value(1.25) }),
+    (af48, Written { reading: :over_range }),
+  ])
+  expect checksum([a1, a2, af48], lines) == 0xd111f35e
 }
 
-test "any well's line parses back to its well and its reading" (well: Well, reading: Reading) {
-  expect parse_line(well_line(well, reading).trim_suffix("\n")) == :well(well, reading)
+test "any well's line parses back to its well, its reading and its padding" (
+  well: Well,
+  reading: Reading,
+  is_padded: Bool,
+  zeros: u8,
+) {
+  written = Written {
+    reading,
+    is_column_padded: is_padded and well.column < 10,
+    zeros: if reading is :over_range { 0 } else { zeros },
+  }
+
+  expect parse_line(well_line(well, written).trim_suffix("\n")) == :well(well, written)
 }
 
 test "any checksum's line parses back to it" (checksum: u32) {

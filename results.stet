@@ -3,7 +3,7 @@
 must only panic explicitly
 
 import ./plate { Format, NoSuchWell, Well }
-import ./protocol { Line, Reading }
+import ./protocol { Line, Reading, Written }
 import ./selection { Selection }
 
 // The readings are in plate order.
@@ -33,10 +33,10 @@ pub fn Results.over_range(self) -> List<Well> {
 // What has arrived so far of one read.
 pub type Received {
   pub readonly requested: Selection,
-  pub readonly readings: Map<Well, Reading> = Map(),
+  pub readonly lines: Map<Well, Written> = Map(),
   pub readonly checksum: u32? = none,
 }
-  claim every well, _ in @readings { @requested.has(well) }
+  claim every well, _ in @lines { @requested.has(well) }
 
 pub fn Received.new(take requested: Selection) -> Received { Received { requested } }
 
@@ -45,7 +45,7 @@ pub fn Received.new(take requested: Selection) -> Received { Received { requeste
 // kept.
 pub fn Received.needs(self, line: Line) -> Bool {
   match line {
-    :well(well, _) => @requested.has(well) and not @readings.has(well)
+    :well(well, _) => @requested.has(well) and not @lines.has(well)
     :end(_) => @checksum is none
     :accepted(_) | :refused(_, _) | :fault(_) => false
   }
@@ -56,11 +56,11 @@ pub fn Received.add(edit self, line: Line) {
   // A line is kept just as it came, and never replaces an earlier one.
   claim identical(@requested, old @requested)
   claim every well: Well {
-    @readings.get(well)
-      == if line is :well(named, reading) and named == well and @requested.has(well) {
-        (old @readings).get(well) else reading
+    @lines.get(well)
+      == if line is :well(named, written) and named == well and @requested.has(well) {
+        (old @lines).get(well) else written
       } else {
-        (old @readings).get(well)
+        (old @lines).get(well)
       }
   }
 
@@ -68,16 +68,16 @@ pub fn Received.add(edit self, line: Line) {
     == if line is :end(checksum) { (old @checksum) else checksum } else { old @checksum }
 
   if not @needs(line) { return }
-  if line is :well(well, reading) { @readings[well] = reading }
+  if line is :well(well, written) { @lines[well] = written }
   if line is :end(checksum) { @checksum = checksum }
 }
 
 pub fn Received.missing_wells(self) -> List<Well> {
   claim every well: Well {
-    result.has(well) == (@requested.has(well) and not @readings.has(well))
+    result.has(well) == (@requested.has(well) and not @lines.has(well))
   }
 
-  @requested.wells().filter(well => not @readings.has(well))
+  @requested.wells().filter(well => not @lines.has(well))
 }
 
 // Returns how many lines have yet to arrive, counting the checksum's.
@@ -85,13 +85,13 @@ pub fn Received.lines_missing(self) -> Int {
   claim result >= 0
   claim (result == 0) == (@checksum is not none and @has_every_well())
 
-  // Every reading is for a requested well, so counting them is as good as looking for each.
-  proof pigeonhole(@readings.keys(), well => well, @requested.wells())
-  prove if @has_every_well() { @requested.size() <= @readings.size } by {
-    pigeonhole(@requested.wells(), well => well, @readings.keys())
+  // Every line is for a requested well, so counting them is as good as looking for each.
+  proof pigeonhole(@lines.keys(), well => well, @requested.wells())
+  prove if @has_every_well() { @requested.size() <= @lines.size } by {
+    pigeonhole(@requested.wells(), well => well, @lines.keys())
   }
 
-  @requested.size() - @readings.size + if @checksum is none { 1 } else { 0 }
+  @requested.size() - @lines.size + if @checksum is none { 1 } else { 0 }
 }
 
 // Returns the table, or none if a line is missing or the checksum doesn't match.
@@ -102,24 +102,20 @@ pub fn Received.results(self) -> Results? {
   }
 
   // Its values are the ones that arrived, and the reader's checksum covers them all.
+  spec sum = protocol.checksum_of(@requested.wells(), @lines)
   claim if result is some(table) {
     table.readings.keys() == @requested.wells()
-      and table.readings == @readings
-      and @checksum == protocol.checksum_of(table.readings)
+      and (every well, reading in table.readings { @lines.get(well)?.reading == reading })
+      and @checksum == sum
   }
 
-  // A read that's whole and sound is never turned down.
-  claim every table: Map<Well, Reading> {
-    if table.keys() == @requested.wells()
-        and table == @readings
-        and @checksum == protocol.checksum_of(table) {
-      result is not none
-    }
-  }
+  // A read that's whole and sound is never turned down, however its lines were padded.
+  claim if @has_every_well() and @checksum == sum { result is not none }
 
+  wells = @requested.wells()
+  if @checksum != try protocol.checksum(wells, @lines) { return none }
   var readings = Map<Well, Reading>()
-  for well in @requested.wells() { readings[well] = try @readings.get(well) }
-  if @checksum != protocol.checksum(readings) { return none }
+  for well in wells { readings[well] = (try @lines.get(well)).reading }
   Results { format: @requested.format, readings }
 }
 
@@ -129,21 +125,21 @@ pub fn majority(first: Received, second: Received, last: Received) -> Received {
   claim identical(result.requested, last.requested)
 
   // A line that's wrong in just one of the tries is outvoted.
-  claim every well, _ in last.readings {
+  claim every well, _ in last.lines {
     is_majority(
-      result.readings.get(well),
-      first.readings.get(well),
-      second.readings.get(well),
-      last.readings.get(well),
+      result.lines.get(well),
+      first.lines.get(well),
+      second.lines.get(well),
+      last.lines.get(well),
     )
   }
 
   claim is_majority(result.checksum, first.checksum, second.checksum, last.checksum)
-  claim every well, _ in result.readings { last.readings.has(well) }
+  claim every well, _ in result.lines { last.lines.has(well) }
 
   var voted = Received.new(last.requested)
-  for well, reading in last.readings {
-    voted.readings[well] = agreed(first.readings.get(well), second.readings.get(well)) else reading
+  for well, written in last.lines {
+    voted.lines[well] = agreed(first.lines.get(well), second.lines.get(well)) else written
   }
 
   voted.checksum = agreed(first.checksum, second.checksum) else last.checksum
@@ -163,6 +159,6 @@ spec fn is_majority<T: Exact + Equal>(line: T?, a: T?, b: T?, c: T?) -> Bool {
 
 spec fn Received.has_every_well(self) -> Bool {
   every well: Well {
-    if @requested.has(well) { @readings.has(well) }
+    if @requested.has(well) { @lines.has(well) }
   }
 }

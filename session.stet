@@ -291,11 +291,7 @@ fn Session.gather(edit self, wells: Selection) -> Results {
     var received = Received.new(wells)
     @receive_stream(edit received)
     @fill_gaps(edit received)
-    prove every well, reading in received.readings { has_arrived(:well(well, reading)) }
-    if received.results() is some(table) {
-      prove every well, reading in table.readings { received.readings.get(well) == reading }
-      return table
-    }
+    if received.results() is some(table) { return table }
 
     // A large read may never have a try with no damage, but it's seldom the same line twice.
     if earlier is [first, second] {
@@ -390,13 +386,21 @@ spec fn Session.has_measurements_of(self, other: Session) -> Bool {
 spec fn is_sound(table: Results, wells: Selection) -> Bool {
   table.format == wells.format
     and table.readings.keys() == wells.wells()
-    and (every well, reading in table.readings { has_arrived(:well(well, reading)) })
-    and has_arrived(:end(protocol.checksum_of(table.readings)))
+    and any lines: Map<Well, protocol.Written> { came_in(table, lines) }
+}
+
+// Whether a table's values are those of these lines, which all arrived, as did their checksum.
+spec fn came_in(table: Results, lines: Map<Well, protocol.Written>) -> Bool {
+  (every well, reading in table.readings {
+    lines.get(well) is some(written)
+      and written.reading == reading
+      and has_arrived(:well(well, written))
+  }) and has_arrived(:end(protocol.checksum_of(table.readings.keys(), lines)))
 }
 
 spec fn only_adds_what_arrived(before: Received, after: Received) -> Bool {
-  (every well, reading in after.readings {
-    before.readings.get(well) == reading or has_arrived(:well(well, reading))
+  (every well, written in after.lines {
+    before.lines.get(well) == written or has_arrived(:well(well, written))
   })
     and if after.checksum is some(checksum) {
       before.checksum == checksum or has_arrived(:end(checksum))

@@ -106,7 +106,10 @@ fn Wire.answer(edit self, words: [Str]) {
   @unread.extend(concat([@noise, reply, @line_ending]))
   @reply_bytes_unread = @unread.size
   if @refusals.has(verb) { return }
-  if verb == "READ" { @lines = Map.of(names, name => (name, (@written.get(name) else usual_line(name)) + "\n")) }
+  if verb == "READ" {
+    @lines = Map.of(names, name => (name, (@written.get(name) else usual_line(name)) + "\n"))
+  }
+
   if verb == "READ" or verb == "RESEND" { @send_stream(names) }
 }
 
