@@ -1,6 +1,8 @@
 // These show how to test a script against the fake reader.
 
 import platereader { fake_instrument }
+import system { FakeEnv, FakeLog }
+import /tests/wire { Wire }
 
 with platereader
 
@@ -22,4 +24,24 @@ test "the plate comes out of a reader that stalls" {
   Reader.stall_after("A1")
   expect read_plate(fake_instrument(), choose(:wells_96, ["A1:A3"]), 450) fails :stalled
   expect Reader.plate is none
+}
+
+// The tests below run the whole demo. It provides Tcp itself, so their reader is on a fake network.
+
+with Net = Wire.new(), Env = FakeEnv { trusts_arguments: true }, Log = FakeLog.new()
+
+fn run_demo(wells: Str) -> u8 {
+  Env.arguments = ["--reader", "127.0.0.1:5025", wells]
+  main()
+}
+
+fn printed() -> List<Text> { Console.print.calls.map(call => call.args.t) }
+
+const not_ejected: Text = "error: the read finished, but the plate may still be in the reader"
+
+test "the table is printed even if the tray sticks" {
+  Net.written["A1"] = "WELL A1 0.0412"
+  Net.refusals["EJECT"] = "JAMMED"
+  expect run_demo("A1") == 1
+  expect printed() == ["A1\t0.0412"] and Log.lines == [not_ejected]
 }

@@ -1,9 +1,9 @@
-"""A stand-in for a reader, to run the demo against: python3 stand_in.py PORT
+"""A stand-in for a reader, to run the demo against: python3 stand_in.py PORT [--jammed]
 
 It serves one connection on the loopback address, prints the commands that it gets, and stops.
 With a PORT of 0, it takes any port that's free. It gives up after two minutes of silence.
 Well B7 reads 0.0207, and so on, plus 1 for each time that the plate has been kept. B2 is over range,
-and column 3's lines are dropped the first time in each read.
+and column 3's lines are dropped the first time in each read. With --jammed, it refuses EJECT.
 """
 import socket
 import string
@@ -42,6 +42,8 @@ def serve(connection):
             answer += stream(words, whole_read, keeps)
         elif verb == "KEEP":
             keeps += 1
+        elif verb == "EJECT" and "--jammed" in sys.argv:
+            answer = "ERR EJECT JAMMED\n"
         connection.sendall(answer.encode())
 
 

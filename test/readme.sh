@@ -1,8 +1,9 @@
 #!/bin/sh
-# Builds README.md's first script in a new project, with just the grants that README.md names, and
-# runs README.md's tests of it. Then it checks that the fake fails a test that sends a command too
-# early, and that the script is refused if a failure could leave its read unfinished. Last, it
-# builds README.md's kinetic run, which needs the clock as well, stops it by signals, and tests it.
+# Builds README.md's first script in a new project, with just the grants that README.md names, runs
+# it with and without a tray that sticks, and runs README.md's tests of it. Then it checks that the
+# fake fails a test that sends a command too early, and that the script is refused if a failure
+# could leave its read unfinished. Last, it builds README.md's kinetic run, which needs the clock as
+# well, stops it by signals, and tests it.
 set -e
 package=$PWD
 work=$(mktemp -d)
@@ -17,7 +18,7 @@ sample() {
 
 start_reader() {
   : > commands
-  python3 "$package/demo/stand_in.py" "$PORT" > commands &
+  python3 "$package/demo/stand_in.py" "$PORT" "$@" > commands &
   reader=$!
   until [ -s commands ]; do
     kill -0 "$reader"
@@ -32,6 +33,17 @@ printf '\nlimits src/main.stet\n  may connect to 127.0.0.1:%s\n' "$PORT" >> pack
 stet add "$package" lab/platereader || [ $? = 3 ]  # That means that it still needs its grants.
 echo '  may use network, tasks' >> package.stet
 stet build -o script
+
+start_reader
+./script > table
+wait "$reader"
+[ "$(wc -l < table)" = 7 ]
+
+start_reader --jammed
+if ./script > printed 2> error; then exit 1; fi
+wait "$reader"
+diff table printed
+grep -q 'the read finished, but the plate may still be in the reader' error
 
 sample 2 > src/main.tests
 stet test
