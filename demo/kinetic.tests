@@ -3,7 +3,7 @@
 import sim
 import sockets
 import system { FakeEnv, FakeLog }
-import /tests/wire { Wire }
+import /tests/wire { Mishap, Wire }
 
 with Net = Wire.new(), Env = FakeEnv.new(), Log = FakeLog.new(), Signals = sockets.FakeSignals.new()
 
@@ -38,4 +38,12 @@ test "whenever a signal comes, the plate comes out and every finished table is p
   finished = commands.count("H12, KEEP") + commands.count("H12, EJECT")
   expect Console.print.calls.size == 96 * finished and finished >= (delay + 900) / 2000
   expect Net.peer.open == 0
+}
+
+test "however keeping or ejecting the plate fails, every finished table is printed" {
+  (command, finished) = each(("KEEP", 1), ("EJECT", 3))
+  Net.fail_at(command, each(Mishap.all))
+  expect run_demo(cycles: 3) == 1
+  expect Console.print.calls.size == 96 * finished
+  expect Log.lines is [report] and report.contains("the read finished, but")
 }

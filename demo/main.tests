@@ -2,7 +2,7 @@
 
 import platereader { fake_instrument }
 import system { FakeEnv, FakeLog }
-import /tests/wire { Wire }
+import /tests/wire { Mishap, Wire }
 
 with platereader
 
@@ -44,4 +44,15 @@ test "the table is printed even if the tray sticks" {
   Net.refusals["EJECT"] = "JAMMED"
   expect run_demo("A1") == 1
   expect printed() == ["A1\t0.0412"] and Log.lines == [not_ejected]
+}
+
+test "however ejecting fails, the demo prints what it would have, and then reports that" {
+  wells = each("B7", "A1:H12")
+  Net.written["B7"] = each("WELL B7 1.2500", "WELL B7 OVER")
+  expect run_demo(wells) == 0
+  usual = printed()
+
+  Net.fail_at("EJECT", each(Mishap.all))
+  expect run_demo(wells) == 1
+  expect not usual.is_empty() and printed() == usual + usual and Log.lines == [not_ejected]
 }

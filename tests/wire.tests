@@ -15,6 +15,8 @@ pub type Wire {
   pub pace: Duration = 0s,
   // The commands that never get a reply, by their verbs.
   pub ignored: List<Text> = [],
+  // The connection is lost at this command.
+  lost_at: Text? = none,
   // The code that each of these commands is refused with, by its verb.
   pub refusals: Map<Text, Text> = Map(),
   // What it writes for these wells, in place of their usual lines.
@@ -44,6 +46,18 @@ pub type Damage =
   | checksum(flipped: u32)
 
 pub fn Wire.new() -> Wire { Wire {} }
+
+// The ways in which a reader can fail to carry out a command.
+pub type Mishap = jammed | lid_open | unanswered | disconnected
+
+pub fn Wire.fail_at(edit self, command: Str, mishap: Mishap) {
+  match mishap {
+    :jammed => @refusals[command] = "JAMMED"
+    :lid_open => @refusals[command] = "LID_OPEN"
+    :unanswered => @ignored.push(command)
+    :disconnected => @lost_at = command
+  }
+}
 
 pub Wire is Net {
   forward listen,
@@ -82,6 +96,7 @@ pub Wire is Net {
       Sim.fail("{command} was sent while another awaited its reply")
     }
 
+    if @lost_at == command { return :closed }
     @commands.push(command)
     @answer(command.words().list())
     :sent
