@@ -49,7 +49,12 @@ fn main() -> u8 {
   wells = choose(arguments.format, arguments.wells)
   instrument = grants.peer_plaintext(arguments.reader.host, arguments.reader.port)
   with Tls = tls.Off {}, Reader = (platereader.Tcp {}) {
-    print_results(read_plate(instrument, wells, arguments.wavelength))
+    results = read_plate(instrument, wells, arguments.wavelength) catch error {
+      if error is :not_ejected(table) { print_results(table) }
+      fail error
+    }
+
+    print_results(results)
   }
 
   0
