@@ -172,7 +172,7 @@ spec fn line_of(well: Well, written: Written) -> [u8] {
   word = match written.reading {
     :value(value) => {
       sign: [u8] = if value.units < 0 { ['-'] } else { [] }
-      sign + List.filled(written.zeros, u8('0')) + fixed_point_text(value.units.abs(), 4)
+      sign + "0".bytes.repeat(written.zeros) + fixed_point_text(max(value.units, -value.units), 4)
     }
     :over_range => "OVER".bytes
   }

@@ -286,16 +286,31 @@ fn Session.gather(edit self, wells: Selection) -> Results {
 
   var earlier = List<Received>()
   for attempt in 0..=@retries {
+    invariant earlier.size == min(attempt, 2)
+    invariant every received in earlier { has_only_what_arrived(received) }
+    invariant results.majority.calls.size == max(attempt - 2, 0)
+    invariant Received.results.calls.size == attempt + max(attempt - 2, 0)
+
     // A checksum can't say which line was damaged, so they're all asked for again.
     if attempt > 0 { @channel.ask(:resend(wells.wells())) }
     var received = Received.new(wells)
     @receive_stream(edit received)
     @fill_gaps(edit received)
-    if received.results() is some(table) { return table }
+    prove has_only_what_arrived(received)
+    if received.results() is some(table) {
+      prove came_in(table, received.lines)
+      return table
+    }
 
     // A large read may never have a try with no damage, but it's seldom the same line twice.
     if earlier is [first, second] {
-      if results.majority(first, second, received).results() is some(table) { return table }
+      voted = results.majority(first, second, received)
+      prove has_only_what_arrived(voted)
+      if voted.results() is some(table) {
+        prove came_in(table, voted.lines)
+        return table
+      }
+
       _ = earlier.remove(0)
     }
 
@@ -396,6 +411,11 @@ spec fn came_in(table: Results, lines: Map<Well, protocol.Written>) -> Bool {
       and written.reading == reading
       and has_arrived(:well(well, written))
   }) and has_arrived(:end(protocol.checksum_of(table.readings.keys(), lines)))
+}
+
+spec fn has_only_what_arrived(received: Received) -> Bool {
+  (every well, written in received.lines { has_arrived(:well(well, written)) })
+    and if received.checksum is some(checksum) { has_arrived(:end(checksum)) }
 }
 
 spec fn only_adds_what_arrived(before: Received, after: Received) -> Bool {
