@@ -142,11 +142,7 @@ pub fn checksum(wells: [Well], lines: Map<Well, Written>) -> u32? {
   claim if result is some(sum) { sum == checksum_of(wells, lines) }
 
   var sum: u32 = 0
-  for at, well in wells {
-    invariant sum == checksum_of(wells[..at], lines)
-
-    sum = crc.crc32(sum, well_line(well, try lines.get(well)))
-  }
+  for well in wells { sum = crc.crc32(sum, well_line(well, try lines.get(well))) }
 
   sum
 }

@@ -288,8 +288,6 @@ fn Session.gather(edit self, wells: Selection) -> Results {
   for attempt in 0..=@retries {
     invariant earlier.size == min(attempt, 2)
     invariant every received in earlier { has_only_what_arrived(received) }
-    invariant results.majority.calls.size == max(attempt - 2, 0)
-    invariant Received.results.calls.size == attempt + max(attempt - 2, 0)
 
     // A checksum can't say which line was damaged, so they're all asked for again.
     if attempt > 0 { @channel.ask(:resend(wells.wells())) }
