@@ -1,7 +1,7 @@
 # Notes
 
 ## Open questions
-- **May `MODE` be sent again after a refused read has changed the reader's measurement?** Say that a read at 450 works, and then the reader accepts `MODE ABS 620` but refuses its `READ`, as with the lid open. The last read that it accepted is still the one at 450, so the ticket would leave out `MODE` for another at 450. The reader would measure that one at 620, which breaks rule 8. So the driver sends `MODE` in just that case.
+- **Which well has come wrong if a line's name is damaged into another's?** The driver can't tell which of the two lines is true, and keeps the first. So I took it that the well that's named has come wrong in that try, and the other was dropped. If the named well is wrong in a second try too, the read may fail on its checksum.
 
 ## Rules that must always hold
 1. A well's printed name parses back to the same well, in every format, rows AA to AF included.
@@ -25,7 +25,7 @@
 - Wells are read and listed in plate order, row by row. A read of no wells gives an empty table.
 - A selection has to be for the format of the plate that's loaded.
 - The driver only requires that a wavelength is positive and a gain isn't negative. The reader refuses what it can't do, and the fake accepts everything that a test hasn't told it to refuse.
-- A read leaves out `MODE` if it has the same measurement as the last read that the reader accepted in this session, and the reader still holds that measurement. That goes for single reads and a series' reads in any mix, whatever the wells or the plate, and however that last read ended. Any other read sends `MODE` first, even one that tries a refused `READ` again with a `MODE` that was accepted.
+- A read leaves out `MODE` if it has the same measurement as the last read that the reader accepted in this session, and the reader still holds that measurement. That goes for single reads and a series' reads in any mix, whatever the wells or the plate, and however that last read ended. Any other read sends `MODE` first, even one that tries a refused `READ` again with a `MODE` that was accepted. So `MODE` is sent again if a refused read has changed the reader's measurement.
 - Two measurements are the same only if their kind, their wavelengths and any gain are all the same.
 - If the reader refuses to start a read, as with its lid open, the plate stays in and the script may try again. If the lid opens during a read, the read fails and is aborted.
 - If a read breaks off for a reason other than the lid, the driver asks the reader to confirm the code, since its line may have been damaged. If the reader has no such fault, the read goes on.
