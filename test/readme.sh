@@ -9,16 +9,17 @@ package=$PWD
 work=$(mktemp -d)
 trap 'kill "$reader" 2>/dev/null || true; rm -rf "$work"' EXIT
 cd "$work"
+port=$(python3 -c 'import socket; print(socket.create_server(("127.0.0.1", 0)).getsockname()[1])')
 
-# Prints one of README.md's samples, counting from 1, with a port that's free.
+# Prints one of README.md's samples, counting from 1, with that port in it.
 sample() {
   awk -v wanted="$1" '/^```/ { fences++; next } fences == 2 * wanted - 1' "$package/README.md" |
-    sed "s/5025/$PORT/"
+    sed "s/5025/$port/"
 }
 
 start_reader() {
   : > commands
-  python3 "$package/demo/stand_in.py" "$PORT" "$@" > commands &
+  python3 "$package/demo/stand_in.py" "$port" "$@" > commands &
   reader=$!
   until [ -s commands ]; do
     kill -0 "$reader"
@@ -29,7 +30,7 @@ start_reader() {
 mkdir src
 sample 1 > src/main.stet
 cp "$package/package.stet" .
-printf '\nlimits src/main.stet\n  may connect to 127.0.0.1:%s\n' "$PORT" >> package.stet
+printf '\nlimits src/main.stet\n  may connect to 127.0.0.1:%s\n' "$port" >> package.stet
 stet add "$package" lab/platereader || [ $? = 3 ]  # That means that it still needs its grants.
 echo '  may use network, tasks' >> package.stet
 stet build -o script
