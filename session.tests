@@ -1,10 +1,10 @@
 import sim
+import ./tests/support/helpers {
+  a1_to_a3, after_read, at_gain, describe, is_usual, loaded, open, read_wells, select,
+  usual_reading,
+}
 
 with platereader
-
-fn open(options: Options = Options {}) -> Session {
-  Session.open(Reader.dial(fake_instrument()), options)
-}
 
 test "a plate is loaded and ejected" {
   var session = open()
@@ -89,41 +89,11 @@ test "a script's own deadline isn't reported as a stall" {
   expect not session.is_open() and Reader.plate is none
 }
 
-fn loaded(format: Format = :wells_96, options: Options = Options {}) -> Session {
-  var session = open(options)
-  session.load(format)
-  session
-}
-
-fn block(corner: Str, opposite: Str) -> Selection {
-  var wells = Selection.new(:wells_96)
-  wells.add_block(corner, opposite)
-  wells
-}
-
-fn Session.read_wells(edit self, wells: Selection, keep_plate: Bool = false) -> Results {
-  started = @start(wells, :absorbance(450))
-  @collect(take started, keep_plate)
-}
-
-fn describe(table: Results) -> Text {
-  table.readings
-    .map((well, reading) => match reading {
-      :value(value) => "{well}={value}"
-      :over_range => "{well}=over"
-    })
-    .join(" ")
-}
-
-// What the fake reads in A1 to A3, unless it's told otherwise.
-const a1_to_a3: Str = "A1=0.0101 A2=0.0102 A3=0.0103"
-
 test "a read gives a table, reports the wells that are over range, and ejects the plate" {
   Reader.set_reading("A2", :over_range)
   Reader.set_reading("B1", :value(-0.003))
   var session = loaded()
-  started =
-    session.start(block("A1", "B2"), :fluorescence(excitation: 485, emission: 528, gain: 60))
+  started = session.start(select("A1:B2"), :fluorescence(excitation: 485, emission: 528, gain: 60))
   table = session.collect(take started)
   expect describe(table) == "A1=0.0101 A2=over B1=-0.0030 B2=0.0202"
   expect table.over_range() == [Well { row: 1, column: 2 }]
@@ -136,23 +106,21 @@ test "one session reads whole plates of every format" {
   var session = open()
   for format in Format.all {
     session.load(format)
-    table = session.read_wells(Selection.whole_plate(format))
+    table = read_wells(edit session, Selection.whole_plate(format))
     expect table.readings.size == format.well_count()
-    expect table.readings.all(
-      (well, reading) => reading == :value(Value.units(well.row * 100 + well.column))
-    )
+    expect is_usual(table, Selection.whole_plate(format))
   }
 }
 
 test "a read of no wells gives an empty table" {
   var session = loaded()
-  expect session.read_wells(Selection.new(:wells_96)).readings.is_empty()
+  expect read_wells(edit session, Selection.new(:wells_96)).readings.is_empty()
 }
 
 test "an abort ejects the plate, and leaves nothing behind for the next read" {
   var session = loaded()
   Reader.set_reading("A1", :over_range)
-  aborted = session.start(block("A1", "A3"), :absorbance(600))
+  aborted = session.start(select("A1:A3"), :absorbance(600))
 
   // A real reader's stream runs on until it has seen the abort.
   Reader.receive.answer_next(:line("WELL A1 OVER"))
@@ -161,24 +129,24 @@ test "an abort ejects the plate, and leaves nothing behind for the next read" {
 
   Reader.set_reading("A1", :value(0.0101))
   session.load(:wells_96)
-  expect describe(session.read_wells(block("A1", "A3"))) == a1_to_a3
+  expect describe(read_wells(edit session, select("A1:A3"))) == a1_to_a3
 }
 
 test "a read needs a plate of the selection's format" {
   var session = open()
-  expect session.read_wells(block("A1", "A3")) fails :no_plate
+  expect read_wells(edit session, select("A1:A3")) fails :no_plate
   session.load(:wells_384)
-  expect session.read_wells(block("A1", "A3")) fails :wrong_format(:wells_384, :wells_96)
+  expect read_wells(edit session, select("A1:A3")) fails :wrong_format(:wells_384, :wells_96)
   expect Reader.commands == ["HELLO 1", "LOAD 384"]
 }
 
 test "nothing else can be done during a read" {
   var session = loaded()
-  others = block("B1", "B3")
-  started = session.start(block("A1", "A3"), :absorbance(450))
+  others = select("B1:B3")
+  started = session.start(select("A1:A3"), :absorbance(450))
   expect session.load(:wells_96) fails :read_in_progress
   expect session.eject() fails :read_in_progress
-  expect session.read_wells(others) fails :read_in_progress
+  expect read_wells(edit session, others) fails :read_in_progress
   expect describe(session.collect(take started)) == a1_to_a3
 }
 
@@ -187,7 +155,7 @@ test "a read belongs only to the session that started it" {
   Reader.receive.answer_next(:closed)
   expect other.load(:wells_96) fails :disconnected
   var session = loaded()
-  started = session.start(block("A1", "A3"), :absorbance(450))
+  started = session.start(select("A1:A3"), :absorbance(450))
   expect session.owns(started) and not other.owns(started)
   session.abort(take started)
 }
@@ -202,7 +170,7 @@ fn open_on_another_reader() -> Session {
 test "a read doesn't belong to another session that's open" {
   other = open_on_another_reader()
   var session = loaded()
-  started = session.start(block("A1", "A3"), :absorbance(450))
+  started = session.start(select("A1:A3"), :absorbance(450))
   expect other.is_open() and not other.owns(started) and session.owns(started)
   session.abort(take started)
 }
@@ -213,25 +181,25 @@ test "ending another session's read panics before anything is sent" {
   expect tasks.isolated(() => {
     var other = open_on_another_reader()
     var session = loaded()
-    started = session.start(block("A1", "A3"), :absorbance(450))
+    started = session.start(select("A1:A3"), :absorbance(450))
     if should_collect { _ = other.collect(take started) } else { other.abort(take started) }
   }) fails tasks.StopReport { .. }
 
-  expect commands_after_read() == [] and Reader.plate is none
+  expect after_read(Reader.commands) == "" and Reader.plate is none
 }
 
 test "a read that's refused leaves the plate in, to be tried again" {
   var session = loaded()
   Reader.open_lid()
-  expect session.read_wells(block("A1", "A3")) fails :lid_open
+  expect read_wells(edit session, select("A1:A3")) fails :lid_open
   expect Reader.plate == :wells_96
   Reader.close_lid()
-  expect describe(session.read_wells(block("A1", "A3"))) == a1_to_a3
+  expect describe(read_wells(edit session, select("A1:A3"))) == a1_to_a3
 }
 
 test "an abort that gets no reply hangs up" {
   var session = loaded()
-  started = session.start(block("A1", "A3"), :absorbance(450))
+  started = session.start(select("A1:A3"), :absorbance(450))
   Reader.stall()
   expect session.abort(take started) fails :stalled
   expect not session.is_open() and Reader.plate is none
@@ -239,7 +207,7 @@ test "an abort that gets no reply hangs up" {
 
 test "the results aren't lost if the plate won't eject" {
   var session = loaded()
-  started = session.start(block("A1", "A1"), :absorbance(450))
+  started = session.start(select("A1"), :absorbance(450))
   for line in ["WELL A1 0.5000", "END 3500c2c2", "ERR EJECT JAMMED"] {
     Reader.receive.answer_next(:line(line))
   }
@@ -254,63 +222,61 @@ test "the results aren't lost if the plate won't eject" {
 
 test "a connection that's lost during a read closes the session" {
   var session = loaded()
-  started = session.start(block("A1", "A3"), :absorbance(450))
+  started = session.start(select("A1:A3"), :absorbance(450))
   Reader.receive.answer_next(each(:closed, :malformed))
   expect session.collect(take started) fails :disconnected
   expect not session.is_open() and Reader.plate is none
-  expect commands_after_read() == []
+  expect after_read(Reader.commands) == ""
 }
-
-fn commands_after_read() -> List<Text> { copy Reader.commands[4..] }
 
 test "only the lines that were dropped are asked for again" {
   Reader.drop_line("A1")
   Reader.drop_line("A3", times: 2)
   var session = loaded()
   began = Clock.monotonic()
-  expect describe(session.read_wells(block("A1", "A3"))) == a1_to_a3
-  expect commands_after_read() == ["RESEND A1 A3", "RESEND A3", "EJECT"]
+  expect describe(read_wells(edit session, select("A1:A3"))) == a1_to_a3
+  expect after_read(Reader.commands) == "RESEND A1 A3, RESEND A3, EJECT"
   expect Clock.monotonic() - began < 1s
 }
 
 test "a checksum that was dropped is asked for again" {
   Reader.drop_checksum()
   var session = loaded()
-  expect describe(session.read_wells(block("A1", "A3"))) == a1_to_a3
-  expect commands_after_read() == ["RESEND", "EJECT"]
+  expect describe(read_wells(edit session, select("A1:A3"))) == a1_to_a3
+  expect after_read(Reader.commands) == "RESEND, EJECT"
 }
 
 test "asking goes on for as long as it brings lines" {
   for times, name in ["A1", "A2", "A3"] { Reader.drop_line(name, times + 1) }
   var session = loaded(options: Options { retries: 1 })
-  expect describe(session.read_wells(block("A1", "A3"))) == a1_to_a3
+  expect describe(read_wells(edit session, select("A1:A3"))) == a1_to_a3
 }
 
 test "a well that never comes fails the read, which is aborted" {
   Reader.drop_line("A2", times: 4)
   var session = loaded()
-  expect session.read_wells(block("A1", "A3")) fails :incomplete([Well { row: 1, column: 2 }])
-  expect commands_after_read() == ["RESEND A2", "RESEND A2", "RESEND A2", "ABORT"]
+  expect read_wells(edit session, select("A1:A3")) fails :incomplete([Well { row: 1, column: 2 }])
+  expect after_read(Reader.commands) == "RESEND A2, RESEND A2, RESEND A2, ABORT"
   expect session.is_open() and Reader.plate is none
 }
 
 test "values aren't given out without their checksum" {
   Reader.drop_checksum(times: 4)
   var session = loaded()
-  expect session.read_wells(block("A1", "A3")) fails :incomplete([])
+  expect read_wells(edit session, select("A1:A3")) fails :incomplete([])
 }
 
 test "a damaged line has the whole read asked for again" {
   if each(true, false) { Reader.damage_line("A2") } else { Reader.damage_checksum() }
   var session = loaded()
-  expect describe(session.read_wells(block("A1", "A3"))) == a1_to_a3
-  expect commands_after_read() == ["RESEND A1 A2 A3", "EJECT"]
+  expect describe(read_wells(edit session, select("A1:A3"))) == a1_to_a3
+  expect after_read(Reader.commands) == "RESEND A1 A2 A3, EJECT"
 }
 
 test "a line that's always damaged fails the read" {
   Reader.damage_line("A2", times: 4)
   var session = loaded()
-  expect session.read_wells(block("A1", "A3")) fails :bad_checksum
+  expect read_wells(edit session, select("A1:A3")) fails :bad_checksum
   expect Reader.commands.last() == "ABORT" and Reader.plate is none
 }
 
@@ -320,9 +286,9 @@ test "the whole read is asked for again as many times as `retries` says" {
   Reader.damage_line("A2", times)
   var session = loaded(options: Options { retries })
   if times <= retries {
-    expect describe(session.read_wells(block("A1", "A3"))) == a1_to_a3
+    expect describe(read_wells(edit session, select("A1:A3"))) == a1_to_a3
   } else {
-    expect session.read_wells(block("A1", "A3")) fails :bad_checksum
+    expect read_wells(edit session, select("A1:A3")) fails :bad_checksum
   }
 
   expect Reader.commands.count(command => command == "RESEND A1 A2 A3") == min(times, retries)
@@ -334,9 +300,9 @@ test "a missing line is asked for as many times as `retries` says" {
   Reader.drop_line("A2", times)
   var session = loaded(options: Options { retries })
   if times <= retries {
-    expect describe(session.read_wells(block("A1", "A3"))) == a1_to_a3
+    expect describe(read_wells(edit session, select("A1:A3"))) == a1_to_a3
   } else {
-    expect session.read_wells(block("A1", "A3")) fails :incomplete([Well { row: 1, column: 2 }])
+    expect read_wells(edit session, select("A1:A3")) fails :incomplete([Well { row: 1, column: 2 }])
   }
 
   expect Reader.commands.count(command => command == "RESEND A2") == min(times, retries)
@@ -346,16 +312,15 @@ test "a request that brings a line starts the count of retries again" {
   Reader.drop_line("A1", times: 3)
   Reader.drop_line("A3", times: 7)
   var session = loaded()
-  expect session.read_wells(block("A1", "A3")) fails :incomplete([Well { row: 1, column: 3 }])
-  expect commands_after_read() == [
-    "RESEND A1 A3", "RESEND A1 A3", "RESEND A1 A3", "RESEND A3", "RESEND A3", "RESEND A3", "ABORT",
-  ]
+  expect read_wells(edit session, select("A1:A3")) fails :incomplete([Well { row: 1, column: 3 }])
+  expect after_read(Reader.commands)
+    == "RESEND A1 A3, RESEND A1 A3, RESEND A1 A3, RESEND A3, RESEND A3, RESEND A3, ABORT"
 }
 
 test "a line that's dropped from a repeated read is asked for too" {
   Reader.drop_line("A1")
   var session = loaded()
-  started = session.start(block("A1", "A3"), :absorbance(450))
+  started = session.start(select("A1:A3"), :absorbance(450))
 
   // These stand in for the first stream, so it's the second that loses A1.
   for line in ["WELL A1 0.0101", "WELL A2 0.0102", "WELL A3 0.0103", "END 00000000"] {
@@ -363,38 +328,31 @@ test "a line that's dropped from a repeated read is asked for too" {
   }
 
   expect describe(session.collect(take started)) == a1_to_a3
-  expect commands_after_read() == ["RESEND A1 A2 A3", "RESEND A1", "EJECT"]
+  expect after_read(Reader.commands) == "RESEND A1 A2 A3, RESEND A1, EJECT"
 }
 
 test "a slow read may take longer than `timeout`, if each line comes in time" {
   for name in ["A1", "A2", "A3"] { Reader.stall_after(name, 9s) }
   var session = loaded(options: Options { timeout: 10s })
-  expect describe(session.read_wells(block("A1", "A3"))) == a1_to_a3
-  expect commands_after_read() == ["EJECT"]
+  expect describe(read_wells(edit session, select("A1:A3"))) == a1_to_a3
+  expect after_read(Reader.commands) == "EJECT"
 }
 
 test "a stream that falls silent is asked for again after `timeout`" {
   Reader.drop_checksum()
   var session = loaded(options: Options { timeout: 10s })
   began = Clock.monotonic()
-  expect describe(session.read_wells(block("A1", "A3"))) == a1_to_a3
+  expect describe(read_wells(edit session, select("A1:A3"))) == a1_to_a3
   expect 10s <= Clock.monotonic() - began < 11s
 }
 
 test "a damaged value is caught at either end of a whole plate of any format" {
   format = each(Format.all)
   wells = Selection.whole_plate(format)
-  (well, measured) = each(
-    (Well { row: 1, column: 1 }, Value.units(101)),
-    (
-      Well { row: format.rows, column: format.columns },
-      Value.units(format.rows * 100 + format.columns),
-    ),
-  )
-
+  well = each(Well { row: 1, column: 1 }, Well { row: format.rows, column: format.columns })
   Reader.damage_line(well.name())
   var session = loaded(format)
-  expect session.read_wells(wells).readings.get(well) == :value(measured)
+  expect read_wells(edit session, wells).readings.get(well) == usual_reading(well)
 }
 
 test "a whole 1536-well stream that was dropped is recovered" {
@@ -402,33 +360,33 @@ test "a whole 1536-well stream that was dropped is recovered" {
   for well in wells.wells() { Reader.drop_line(well.name()) }
   Reader.drop_checksum()
   var session = loaded(:wells_1536)
-  table = session.read_wells(wells)
+  table = read_wells(edit session, wells)
   expect table.readings.size == 1536 and table.get("AF48") == :value(0.3248)
 }
 
 test "a lid that opens during a read fails it, and the plate is ejected" {
   Reader.open_lid_after("A2")
   var session = loaded()
-  expect session.read_wells(block("A1", "A3")) fails :lid_open
-  expect commands_after_read() == ["ABORT"] and Reader.plate is none
+  expect read_wells(edit session, select("A1:A3")) fails :lid_open
+  expect after_read(Reader.commands) == "ABORT" and Reader.plate is none
 
   Reader.close_lid()
   session.load(:wells_96)
-  expect describe(session.read_wells(block("A1", "A3"))) == a1_to_a3
+  expect describe(read_wells(edit session, select("A1:A3"))) == a1_to_a3
 }
 
 test "an open lid is reported even if the line that said so never came" {
   var session = loaded()
-  started = session.start(block("A1", "A3"), :absorbance(450))
+  started = session.start(select("A1:A3"), :absorbance(450))
   Reader.open_lid()
   Reader.receive.answer_next(:timed_out)
   expect session.collect(take started) fails :lid_open
-  expect commands_after_read() == ["RESEND A1 A2 A3", "ABORT"]
+  expect after_read(Reader.commands) == "RESEND A1 A2 A3, ABORT"
 }
 
 test "an open lid is reported even if the line that said so was damaged" {
   var session = loaded(options: Options { retries: each(0, 3) })
-  started = session.start(block("A1", "A3"), :absorbance(450))
+  started = session.start(select("A1:A3"), :absorbance(450))
   Reader.open_lid()
   Reader.receive.answer_next(:line("FAULT LID_OPEM"))
   expect session.collect(take started) fails :lid_open
@@ -437,7 +395,7 @@ test "an open lid is reported even if the line that said so was damaged" {
 
 test "a read that breaks off for some other reason fails with the reader's code" {
   var session = loaded(options: Options { retries: each(0, 3) })
-  started = session.start(block("A1", "A3"), :absorbance(450))
+  started = session.start(select("A1:A3"), :absorbance(450))
   for line in [each("FAULT LAMP", "FAULT LIMP"), "ERR RESEND LAMP"] {
     Reader.receive.answer_next(:line(line))
   }
@@ -450,14 +408,14 @@ test "a read that breaks off for some other reason fails with the reader's code"
 
 test "a fault that the reader doesn't stand by is taken for noise, and can't hold a read for ever" {
   var session = loaded()
-  started = session.start(block("A1", "A3"), :absorbance(450))
+  started = session.start(select("A1:A3"), :absorbance(450))
   Reader.receive.answer_next(:line("FAULT 0101"))
   expect describe(session.collect(take started)) == a1_to_a3
-  expect commands_after_read() == ["RESEND", "RESEND A1 A2 A3", "EJECT"]
+  expect after_read(Reader.commands) == "RESEND, RESEND A1 A2 A3, EJECT"
 
   session.load(:wells_96)
   with Reader = (Alarmist {}) {
-    expect session.read_wells(block("A1", "A3")) fails :incomplete(_)
+    expect read_wells(edit session, select("A1:A3")) fails :incomplete(_)
   }
 }
 
@@ -476,33 +434,33 @@ Alarmist is Reader {
 test "a read outlasts a short stall" {
   Reader.stall_after("A1", 45s)
   var session = loaded()
-  expect describe(session.read_wells(block("A1", "A3"))) == a1_to_a3
-  expect commands_after_read() == ["RESEND A2 A3", "EJECT"]
+  expect describe(read_wells(edit session, select("A1:A3"))) == a1_to_a3
+  expect after_read(Reader.commands) == "RESEND A2 A3, EJECT"
 }
 
 test "a long stall ends in hanging up, with no abort sent behind the unanswered command" {
   Reader.stall_after("A1")
   var session = loaded()
   began = Clock.monotonic()
-  expect session.read_wells(block("A1", "A3")) fails :stalled
+  expect read_wells(edit session, select("A1:A3")) fails :stalled
   expect 60s <= Clock.monotonic() - began < 61s
-  expect commands_after_read() == ["RESEND A2 A3"]
+  expect after_read(Reader.commands) == "RESEND A2 A3"
   expect not session.is_open() and Reader.plate is none
 }
 
 test "a read that runs past the script's deadline is aborted" {
   Reader.stall_after("A1", 3s)
   var session = loaded()
-  expect tasks.limit_waits(1s, () => session.read_wells(block("A1", "A3"))) fails :canceled
-  expect commands_after_read() == ["ABORT"]
+  expect tasks.limit_waits(1s, () => read_wells(edit session, select("A1:A3"))) fails :canceled
+  expect after_read(Reader.commands) == "ABORT"
   expect session.is_open() and Reader.plate is none
 }
 
 test "a canceled read hangs up if its abort gets no reply" {
   Reader.stall_after("A1")
   var session = loaded()
-  expect tasks.limit_waits(1s, () => session.read_wells(block("A1", "A3"))) fails :canceled
-  expect commands_after_read() == ["ABORT"]
+  expect tasks.limit_waits(1s, () => read_wells(edit session, select("A1:A3"))) fails :canceled
+  expect after_read(Reader.commands) == "ABORT"
   expect not session.is_open() and Reader.plate is none
 }
 
@@ -553,15 +511,15 @@ Garbler is Reader {
 
 test "a plate isn't read with the last read's settings if its own are refused" {
   var session = loaded()
-  started = session.start(block("A1", "A1"), :absorbance(620))
+  started = session.start(select("A1"), :absorbance(620))
   _ = session.collect(take started)
   session.load(:wells_96)
   with Reader = (Garbler { verb: "MODE" }) {
-    expect session.read_wells(block("A1", "A3")) fails :refused("SYNTAX")
+    expect read_wells(edit session, select("A1:A3")) fails :refused("SYNTAX")
   }
 
-  expect commands_after_read() == ["EJECT", "LOAD 96", "MODE ?"]
-  expect describe(session.read_wells(block("A1", "A3"))) == a1_to_a3
+  expect after_read(Reader.commands) == "EJECT, LOAD 96, MODE ?"
+  expect describe(read_wells(edit session, select("A1:A3"))) == a1_to_a3
 }
 
 test "a plate that the reader won't eject is still loaded" {
@@ -574,7 +532,7 @@ test "a plate that the reader won't eject is still loaded" {
 
 test "an abort that's refused hangs up" {
   var session = loaded()
-  started = session.start(block("A1", "A3"), :absorbance(450))
+  started = session.start(select("A1:A3"), :absorbance(450))
   with Reader = (Garbler { verb: "ABORT" }) {
     expect session.abort(take started) fails :refused("SYNTAX")
   }
@@ -586,7 +544,7 @@ test "a read that fails says why, even if its abort is refused" {
   Reader.open_lid_after("A1")
   var session = loaded()
   with Reader = (Garbler { verb: "ABORT" }) {
-    expect session.read_wells(block("A1", "A3")) fails :lid_open
+    expect read_wells(edit session, select("A1:A3")) fails :lid_open
   }
 
   expect not session.is_open() and Reader.plate is none
@@ -625,49 +583,49 @@ Babbler is Reader {
 test "a reader that never stops talking doesn't hold a read for ever" {
   line = each("~#?", "WELL A1 0.0101", "WELL H12 0.0812", "OK READ")
   var session = loaded()
-  started = session.start(block("A1", "A3"), :absorbance(450))
+  started = session.start(select("A1:A3"), :absorbance(450))
   with Reader = (Babbler { line }) { expect session.collect(take started) fails :stalled }
 }
 
 test "a plate that's kept can be read again, and then ejected" {
   var session = loaded()
-  expect describe(session.read_wells(block("A1", "A3"), keep_plate: true)) == a1_to_a3
-  expect describe(session.read_wells(block("B7", "B7"), keep_plate: true)) == "B7=0.0207"
+  expect describe(read_wells(edit session, select("A1:A3"), keep_plate: true)) == a1_to_a3
+  expect describe(read_wells(edit session, select("B7"), keep_plate: true)) == "B7=0.0207"
   expect Reader.plate == :wells_96
   session.eject()
-  expect commands_after_read() == ["KEEP", "READ B7", "KEEP", "EJECT"]
+  expect after_read(Reader.commands) == "KEEP, READ B7, KEEP, EJECT"
   expect Reader.plate is none
 }
 
 test "a read that fails ejects a plate that was to be kept" {
   Reader.open_lid_after("A2")
   var session = loaded()
-  expect session.read_wells(block("A1", "A3"), keep_plate: true) fails :lid_open
-  expect commands_after_read() == ["ABORT"] and Reader.plate is none
+  expect read_wells(edit session, select("A1:A3"), keep_plate: true) fails :lid_open
+  expect after_read(Reader.commands) == "ABORT" and Reader.plate is none
   expect session.eject() fails :no_plate
 }
 
 test "a line that comes before the reply to KEEP isn't taken for one of the next read" {
   var session = loaded()
-  started = session.start(block("A1", "A1"), :absorbance(450))
+  started = session.start(select("A1"), :absorbance(450))
   for line in ["WELL A1 0.5000", "END 3500c2c2", "WELL A1 0.5000", "END 3500c2c2"] {
     Reader.receive.answer_next(:line(line))
   }
 
   expect describe(session.collect(take started, keep_plate: true)) == "A1=0.5000"
-  expect describe(session.read_wells(block("A1", "A1"))) == "A1=0.0101"
+  expect describe(read_wells(edit session, select("A1"))) == "A1=0.0101"
 }
 
 test "the results aren't lost if KEEP is refused or unanswered, and the plate comes out" {
   var session = loaded()
-  started = session.start(block("A1", "A1"), :absorbance(450))
+  started = session.start(select("A1"), :absorbance(450))
   for line in ["WELL A1 0.5000", "END 3500c2c2"] { Reader.receive.answer_next(:line(line)) }
   Reader.receive.answer_next(each(:line("ERR KEEP SYNTAX"), :timed_out, :closed))
   expect session.collect(take started, keep_plate: true) fails error
     and error is :not_kept(table)
     and describe(table) == "A1=0.5000"
     and "{error}" == "the read finished, but the plate couldn't be kept in the reader"
-  expect commands_after_read() == ["KEEP"]
+  expect after_read(Reader.commands) == "KEEP"
   expect not session.is_open() and Reader.plate is none
 }
 
@@ -675,22 +633,19 @@ test "a plate is read at two wavelengths on one load" {
   Reader.set_readings("A1", [:value(1.2)], :absorbance(450))
   Reader.set_readings("A1", [:value(0.05)], :absorbance(620))
   var session = loaded()
-  first = session.start(block("A1", "A1"), :absorbance(450))
+  first = session.start(select("A1"), :absorbance(450))
   expect describe(session.collect(take first, keep_plate: true)) == "A1=1.2000"
-  second = session.start(block("A1", "A1"), :absorbance(620))
+  second = session.start(select("A1"), :absorbance(620))
   expect describe(session.collect(take second)) == "A1=0.0500"
   expect Reader.commands
     == ["HELLO 1", "LOAD 96", "MODE ABS 450", "READ A1", "KEEP", "MODE ABS 620", "READ A1", "EJECT"]
 }
 
-fn at_gain(gain: Gain) -> Measurement { :fluorescence(excitation: 485, emission: 528, gain) }
-
 test "the wells that were over range are read again at a lower gain, and closing ejects the plate" {
   Reader.set_readings("AF48", [:over_range], at_gain(100))
   Reader.set_readings("AF48", [:value(812.5)], at_gain(60))
-  var session = loaded(:wells_1536), wells = Selection.new(:wells_1536)
-  wells.add_block("AF47", "AF48")
-  first = session.start(wells, at_gain(100))
+  var session = loaded(:wells_1536)
+  first = session.start(select("AF47:AF48", :wells_1536), at_gain(100))
   table = session.collect(take first, keep_plate: true)
   expect describe(table) == "AF47=0.3247 AF48=over"
 

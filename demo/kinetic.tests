@@ -3,7 +3,7 @@
 import sim
 import sockets
 import system { FakeEnv, FakeLog }
-import /tests/wire { Mishap, Wire }
+import /tests/support/wire { Mishap, Wire }
 
 with Net = Wire.new(), Env = FakeEnv.new(), Log = FakeLog.new(), Signals = sockets.FakeSignals.new()
 

@@ -2,7 +2,7 @@
 
 import platereader { fake_instrument }
 import system { FakeEnv, FakeLog }
-import /tests/wire { Mishap, Wire }
+import /tests/support/wire { Mishap, Wire }
 
 with platereader
 

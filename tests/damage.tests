@@ -1,58 +1,24 @@
 // Reads over Tcp whose bytes are damaged on the way. Wire fails any test in which a command is sent
 // while another awaits its reply.
 
-import grants
-import platereader {
-  Format, Options, Reader, Reading, Results, Selection, Series, Session, Value, Well,
-}
+import platereader { Options, Reader, Reading, Selection, Well }
 import tls
-import ./wire { Damage, Wire }
+import ./support/wire { Damage, Wire }
+import ./support/helpers { after_load, count_sent, is_usual, loaded, read_wells, select, series_of }
 
 with Net = Wire.new(), Tls = tls.Off {}, Reader = platereader.Tcp {}
 
-fn loaded(format: Format = :wells_96, options: Options = Options {}) -> Session {
-  var session = Session.open(Reader.dial(grants.peer_plaintext("reader.example", 5025)), options)
-  session.load(format)
-  session
-}
-
-fn a1_to(last: Str) -> Selection {
-  var wells = Selection.new(:wells_96)
-  wells.add_block("A1", last)
-  wells
-}
-
-fn read_wells(edit session: Session, wells: Selection) -> Results {
-  started = session.start(wells, :absorbance(450))
-  session.collect(take started)
-}
-
-fn is_right(table: Results, wells: Selection) -> Bool {
-  table.readings.keys() == wells.wells()
-    and table.readings.all(
-      (well, reading) => reading == :value(Value.units(well.row * 100 + well.column))
-    )
-}
-
-fn commands_after_load() -> Text { Net.commands[2..].join(", ") }
-
 fn expect_three_right_tables() {
-  wells = a1_to("A3")
+  series = series_of("A1:A3", [450], cycles: 3, interval: 0s)
   var session = loaded()
-  run = session.read_series(Series {
-    wells,
-    measurements: [:absorbance(450)],
-    cycles: 3,
-    interval: 0s,
-  })
-
-  expect run.tables.size == 3 and run.tables.all(table => is_right(table.results, wells))
+  run = session.read_series(series)
+  expect run.tables.size == 3 and run.tables.all(table => is_usual(table.results, series.wells))
 }
 
 test "a series goes on if the LF after its first stream's END is changed or lost" {
   Net.damage = [(1, :byte(from_end: 0, becomes: each(some(u8('*')), none)))]
   expect_three_right_tables()
-  expect commands_after_load()
+  expect after_load(Net.commands)
     == "MODE ABS 450, READ A1 A2 A3, RESEND, KEEP, READ A1 A2 A3, KEEP, READ A1 A2 A3, EJECT"
 }
 
@@ -61,7 +27,7 @@ test "a series doesn't even wait if that happens to a stream that it asked for a
   began = Clock.monotonic()
   expect_three_right_tables()
   expect Clock.monotonic() - began < 1s
-  expect commands_after_load()
+  expect after_load(Net.commands)
     == "MODE ABS 450, READ A1 A2 A3, RESEND A2, KEEP, READ A1 A2 A3, KEEP, READ A1 A2 A3, EJECT"
 }
 
@@ -69,9 +35,9 @@ test "an open lid is reported even if the LF after its FAULT is changed" {
   Net.lid_opens_after = "A1"
   Net.damage = [(1, :byte(from_end: 0, becomes: '*'))]
   var session = loaded()
-  expect read_wells(edit session, a1_to("A3")) fails :lid_open
+  expect read_wells(edit session, select("A1:A3")) fails :lid_open
   expect session.is_open()
-  expect commands_after_load() == "MODE ABS 450, READ A1 A2 A3, RESEND A2 A3, ABORT"
+  expect after_load(Net.commands) == "MODE ABS 450, READ A1 A2 A3, RESEND A2 A3, ABORT"
 }
 
 table Ending | bytes: Str {
@@ -124,8 +90,6 @@ fn wrong_digit(stream: Int, name: Str, digit: Int = 9) -> (Int, Damage) {
   (stream, :text("WELL {name} 0.", "WELL {name} {digit}."))
 }
 
-fn resends() -> Int { Net.commands.count(command => command.starts_with("RESEND")) }
-
 test "a whole 1536-well plate is read though another well is wrong in each try" {
   Net.damage = [
     wrong_digit(1, "A1"),
@@ -135,14 +99,16 @@ test "a whole 1536-well plate is read though another well is wrong in each try" 
   ]
   wells = Selection.whole_plate(:wells_1536)
   var session = loaded(:wells_1536)
-  expect is_right(read_wells(edit session, wells), wells) and resends() <= 3
+  expect is_usual(read_wells(edit session, wells), wells)
+    and count_sent(Net.commands, "RESEND") <= 3
 }
 
 test "two retries are enough if a well, the checksum and another well are wrong in turn" {
   Net.damage = [wrong_digit(1, "A1"), (2, :checksum(flipped: 1)), wrong_digit(3, "A2")]
   wells = Selection.whole_plate(:wells_1536)
   var session = loaded(:wells_1536, Options { retries: 2 })
-  expect is_right(read_wells(edit session, wells), wells) and resends() == 2
+  expect is_usual(read_wells(edit session, wells), wells)
+    and count_sent(Net.commands, "RESEND") == 2
 }
 
 test "a well that's wrong in all four tries fails the read, which is aborted" {
@@ -150,7 +116,7 @@ test "a well that's wrong in all four tries fails the read, which is aborted" {
   Net.damage = List.filled_by(4, at => wrong_digit(at + 1, "A1", digits[at]))
   var session = loaded(:wells_1536)
   expect read_wells(edit session, Selection.whole_plate(:wells_1536)) fails :bad_checksum
-  expect resends() == 3 and Net.commands.last() == "ABORT"
+  expect count_sent(Net.commands, "RESEND") == 3 and Net.commands.last() == "ABORT"
 }
 
 type WrongDigit = Int where 1 <= it <= 9
@@ -168,10 +134,11 @@ test "a read survives each line being wrong in one try, and a sound try ends it 
   // Try 0 never happens.
   wrong_in = List.filled_by(5, _ => each(0..=4))
   for line, stream in wrong_in { Net.damage.push(wrong_line(line, stream, digit: 9)) }
-  wells = a1_to("A4")
+  wells = select("A1:A4")
   var session = loaded(options: Options { retries: each(2, 3) })
-  expect is_right(read_wells(edit session, wells), wells)
-  expect resends() == if not wrong_in.has(1) { 0 } else if not wrong_in.has(2) { 1 } else { 2 }
+  expect is_usual(read_wells(edit session, wells), wells)
+  expect count_sent(Net.commands, "RESEND")
+    == if not wrong_in.has(1) { 0 } else if not wrong_in.has(2) { 1 } else { 2 }
 }
 
 type Retries = Int where 0 <= it <= 5
@@ -186,14 +153,14 @@ test "however often lines are wrong, a read gives the right table or none, in `r
     }
   }
 
-  wells = a1_to("A4")
+  wells = select("A1:A4")
   var session = loaded(options: Options { retries })
   table = read_wells(edit session, wells) catch :bad_checksum {
-    expect resends() == retries and Net.commands.last() == "ABORT"
+    expect count_sent(Net.commands, "RESEND") == retries and Net.commands.last() == "ABORT"
     return
   }
 
-  expect is_right(table, wells) and resends() <= retries
+  expect is_usual(table, wells) and count_sent(Net.commands, "RESEND") <= retries
 }
 
 test "a later three tries can outvote a well that was wrong in two of the first three" {
@@ -204,7 +171,8 @@ test "a later three tries can outvote a well that was wrong in two of the first 
     wrong_digit(4, "A3"),
   ]
   var session = loaded()
-  expect is_right(read_wells(edit session, a1_to("A3")), a1_to("A3")) and resends() == 3
+  expect is_usual(read_wells(edit session, select("A1:A3")), select("A1:A3"))
+    and count_sent(Net.commands, "RESEND") == 3
 }
 
 test "a line that's padded with zeros is read at the first try" {
@@ -217,24 +185,24 @@ test "a line that's padded with zeros is read at the first try" {
 
   Net.written["A1"] = line
   var session = loaded()
-  expect read_wells(edit session, a1_to("A1")).get("A1") == reading
-  expect Net.checksum() == checksum and commands_after_load() == "MODE ABS 450, READ A1, EJECT"
+  expect read_wells(edit session, select("A1")).get("A1") == reading
+  expect Net.checksum() == checksum and after_load(Net.commands) == "MODE ABS 450, READ A1, EJECT"
 }
 
 test "a padded line that's damaged is asked for again" {
   Net.written["A1"] = "WELL A1 0012.5000"
   Net.damage = [(1, :text("0012.5000", "0012.5001"))]
   var session = loaded()
-  expect read_wells(edit session, a1_to("A1")).get("A1") == :value(12.5)
-  expect commands_after_load() == "MODE ABS 450, READ A1, RESEND A1, EJECT"
+  expect read_wells(edit session, select("A1")).get("A1") == :value(12.5)
+  expect after_load(Net.commands) == "MODE ABS 450, READ A1, RESEND A1, EJECT"
 }
 
 test "a padded line that's always damaged fails the read" {
   Net.written["A1"] = "WELL A1 0012.5000"
   Net.damage = List.filled_by(4, at => (at + 1, :text("0012.5000", "0012.5001")))
   var session = loaded()
-  expect read_wells(edit session, a1_to("A1")) fails :bad_checksum
-  expect commands_after_load() == "MODE ABS 450, READ A1, RESEND A1, RESEND A1, RESEND A1, ABORT"
+  expect read_wells(edit session, select("A1")) fails :bad_checksum
+  expect after_load(Net.commands) == "MODE ABS 450, READ A1, RESEND A1, RESEND A1, RESEND A1, ABORT"
 }
 
 // The longest value leaves room for this many in a line.
@@ -265,5 +233,5 @@ test "however its lines are padded, a read gives what was measured, even with a 
   var session = loaded(:wells_1536)
   expect read_wells(edit session, wells).readings == measured
   expect Net.commands[3] == "READ" + wells.wells().map(well => " {well}").join("")
-  expect damage is not none or resends() == 0
+  expect damage is not none or count_sent(Net.commands, "RESEND") == 0
 }

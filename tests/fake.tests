@@ -1,15 +1,15 @@
 // Checks the fake reader itself, since users' tests are only as good as the faults that it injects.
 
-import platereader { FakeReader, Link, Reader, Selection, Session, fake_instrument }
+import platereader { FakeReader, Link, Reader, Selection, fake_instrument }
 import tasks
+import ./support/helpers { loaded, open }
 
 with platereader
 
 test "the lid opens after a well that the reader also stalls after" {
   Reader.open_lid_after("A1")
   Reader.stall_after("A1", 1s)
-  var session = Session.open(Reader.dial(fake_instrument()))
-  session.load(:wells_96)
+  var session = loaded()
   started = session.start(Selection.whole_plate(:wells_96), :absorbance(450))
   expect session.collect(take started) fails :lid_open
 }
@@ -81,11 +81,10 @@ test "each fault that's set for a well happens, whatever others are set for it" 
 }
 
 test "a read doesn't belong to a session on another fake reader" {
-  var session = Session.open(Reader.dial(fake_instrument()))
-  session.load(:wells_96)
+  var session = loaded()
   started = session.start(Selection.whole_plate(:wells_96), :absorbance(450))
   with Reader = FakeReader.new() {
-    other = Session.open(Reader.dial(fake_instrument())) catch e { panic("{e}") }
+    other = open() catch e { panic("{e}") }
     expect not other.owns(started)
   }
 

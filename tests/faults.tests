@@ -3,10 +3,11 @@
 
 import grants
 import platereader {
-  Error, Format, Link, Measurement, ReadNumber, Reader, Reading, Results, Selection, Series,
-  SeriesTable, Session, Value, Well, fake_instrument,
+  Error, Format, Link, Measurement, ReadNumber, Reader, Reading, Results, Series, SeriesTable,
+  Session, Value, Well,
 }
 import tasks
+import ./support/helpers { at_gain, is_usual, loaded, open, read_wells, select }
 
 with platereader
 
@@ -37,11 +38,8 @@ fn arrange(fault: Fault, in_read: ReadNumber? = none) {
 }
 
 fn read_plate(edit session: Session, names: [Text]) -> Results {
-  var wells = Selection.new(:wells_1536)
-  for name in names { wells.add(name) }
   session.load(:wells_1536)
-  started = session.start(wells, :absorbance(450))
-  session.collect(take started)
+  read_wells(edit session, select(names.join(" "), :wells_1536))
 }
 
 fn by_name(table: Results) -> Map<Text, Reading> {
@@ -65,7 +63,7 @@ test "a read gives just what was measured or fails, and the plate comes out" (
 ) {
   expected = fill_plate(contents)
   for fault in faults { arrange(fault) }
-  var session = Session.open(Reader.dial(fake_instrument()))
+  var session = open()
   table = read_plate(edit session, expected.keys()) catch _ {
     expect not faults.is_empty() and Reader.plate is none
     return
@@ -83,14 +81,14 @@ test "a read survives any lines being dropped up to three times" (
   expected = fill_plate(contents)
   for spot, name in spot_names { Reader.drop_line(name, drops[spot]) }
   Reader.drop_checksum(drops[4])
-  var session = Session.open(Reader.dial(fake_instrument()))
+  var session = open()
   expect by_name(read_plate(edit session, expected.keys())) == expected
 }
 
 // Returns none if the script fails.
 fn run_script(names: [Text]) -> Map<Text, Reading>? {
   {
-    var session = Session.open(Reader.dial(fake_instrument()))
+    var session = open()
     by_name(read_plate(edit session, names))
   } catch _ {
     none
@@ -115,20 +113,13 @@ test "a block of any size survives a damaged line and some dropped ones" (
   damaged: Place,
   dropped: [Place; 3],
 ) {
-  var wells = Selection.new(format)
-  wells.add_block(moved_onto(format, corner).name(), moved_onto(format, opposite).name())
+  wells = select("{moved_onto(format, corner)}:{moved_onto(format, opposite)}", format)
   chosen = wells.wells()
   Reader.damage_line(chosen[Int(damaged) % chosen.size].name(), times: 2)
   for place in dropped { Reader.drop_line(chosen[Int(place) % chosen.size].name()) }
 
-  var session = Session.open(Reader.dial(fake_instrument()))
-  session.load(format)
-  started = session.start(wells, :absorbance(450))
-  table = session.collect(take started)
-  expect table.readings.keys() == chosen
-  expect table.readings.all(
-    (well, reading) => reading == :value(Value.units(well.row * 100 + well.column))
-  )
+  var session = loaded(format)
+  expect is_usual(read_wells(edit session, wells), wells)
 }
 
 fn moved_onto(format: Format, well: Well) -> Well {
@@ -181,7 +172,7 @@ Freezer is Reader {
 fn frozen_script(waits: Int) -> Text {
   with Reader = (Freezer { waits_left: waits }) {
     {
-      var session = Session.open(Reader.dial(fake_instrument()))
+      var session = open()
       _ = read_plate(edit session, ["A1"])
       "finished"
     } catch e {
@@ -210,10 +201,7 @@ test "whichever wait a script is stopped in, the reader isn't blamed and the pla
   expect Reader.plate is none
 }
 
-const measurements: List<Measurement> = [
-  :absorbance(450),
-  :fluorescence(excitation: 485, emission: 528, gain: 60),
-]
+const measurements: List<Measurement> = [:absorbance(450), at_gain(60)]
 
 // No two are the same, so a value can't pass for another well's or another read's.
 fn measured(spot: Int, cycle: Int, at: Int) -> Reading {
@@ -222,15 +210,13 @@ fn measured(spot: Int, cycle: Int, at: Int) -> Reading {
 
 // Sets the fake up for a series of four reads, and returns it.
 fn prepare_series(interval: Duration) -> Series {
-  var wells = Selection.new(:wells_1536)
   for spot, name in spot_names {
-    wells.add(name) catch e { panic("{e}") }
     for at, measurement in measurements {
       Reader.set_readings(name, [measured(spot, 0, at), measured(spot, 1, at)], measurement)
     }
   }
 
-  Series { wells, measurements, cycles: 2, interval }
+  Series { wells: select(spot_names.join(" "), :wells_1536), measurements, cycles: 2, interval }
 }
 
 fn expect_true_tables(tables: [SeriesTable]) {
@@ -253,12 +239,6 @@ fn check_series(edit session: Session, series: Series, keep_plate: Bool) -> (Int
   (results.tables.size, none)
 }
 
-fn open_and_load() -> Session {
-  var session = Session.open(Reader.dial(fake_instrument()))
-  session.load(:wells_1536)
-  session
-}
-
 // Counts the reads that the driver tried to end as it ends one that worked.
 fn reads_finished() -> Int {
   var count = 0, is_reading = false
@@ -279,7 +259,7 @@ test "a series gives every table that was finished, each with just its own read'
 ) {
   series = prepare_series(interval: 40s)
   for (fault, in_read) in faults { arrange(fault, in_read) }
-  var session = open_and_load()
+  var session = loaded(:wells_1536)
   (tables, failure) = check_series(edit session, series, keep_plate)
   expect tables == reads_finished()
   expect failure is none or not faults.is_empty()
@@ -291,7 +271,7 @@ test "whatever calls are lost or late, a series' tables are true and no plate is
   Reader.drop_line("AA1", in_read: 2)
   keep_plate = each(false, true)
   simulate(() => {
-    var session = open_and_load() catch _ { return }
+    var session = loaded(:wells_1536) catch _ { return }
     (tables, failure) = check_series(edit session, series, keep_plate)
     expect tables == reads_finished()
     expect (Reader.plate is not none) == (keep_plate and failure is none)
@@ -303,7 +283,7 @@ test "whatever calls are lost or late, a series' tables are true and no plate is
 test "whichever wait a series is stopped in, it's canceled and gives the tables that it had" {
   series = prepare_series(interval: 0s)
   keep_plate = each(false, true)
-  var session = open_and_load()
+  var session = loaded(:wells_1536)
 
   // Each read takes 11 waits, and its table is in hand after 9 of them.
   waits = each(0..=44)
@@ -322,7 +302,7 @@ test "whichever wait a series is stopped in, it's canceled and gives the tables 
 
 test "a series that's canceled while the reader is slow to keep the plate still ejects it" {
   series = prepare_series(interval: 0s)
-  var session = open_and_load()
+  var session = loaded(:wells_1536)
   slow_read = each(1..=4)
   (tables, failure) = with Reader = (SlowToKeep { keeps_left: slow_read }) {
     tasks.limit_waits(1s, () => check_series(edit session, series, keep_plate: true))
@@ -351,7 +331,7 @@ SlowToKeep is Reader {
 
 test "another script can't get at the reader between a series' cycles" {
   series = prepare_series(interval: 40s)
-  var session = open_and_load()
+  var session = loaded(:wells_1536)
   (outcome, intruders) = simulate(
     only: [],
     () => tasks.all(

@@ -1,58 +1,38 @@
 // When a read sends MODE and when it leaves it out, through the names that a user sees.
 
-import platereader {
-  Format, Gain, Link, Measurement, Reader, Reading, Selection, Series, SeriesResults, Session,
-  Value, fake_instrument,
-}
+import platereader { Link, Measurement, Reader, Reading, Series, SeriesResults, Session, Value }
 import tasks
+import ./support/helpers {
+  after_load, at_gain, count_sent, loaded, nearest_second, read_wells, select, series_of,
+}
 
 with platereader
 
-fn loaded() -> Session {
-  var session = Session.open(Reader.dial(fake_instrument()))
-  session.load(:wells_96)
-  session
-}
-
-fn one_well(name: Str = "A1", format: Format = :wells_96) -> Selection {
-  var wells = Selection.new(format)
-  wells.add(name) catch e { panic("{e}") }
-  wells
-}
-
 fn read_a1(edit session: Session, measurement: Measurement, keep_plate: Bool = false) -> Reading? {
-  started = session.start(one_well(), measurement)
-  table = session.collect(take started, keep_plate)
-  table.readings.values().first()
-}
-
-fn series_of(measurements: [Measurement], cycles: Int, interval: Duration = 60s) -> Series {
-  Series { wells: one_well(), measurements, cycles, interval }
+  read_wells(edit session, select("A1"), measurement, keep_plate).readings.values().first()
 }
 
 fn seconds_of(run: SeriesResults) -> List<Int> {
-  run.tables.map(table => (table.elapsed + 500ms) / 1s)
+  run.tables.map(table => nearest_second(table.elapsed))
 }
 
 fn readings_of(run: SeriesResults) -> List<Reading> {
   run.tables.flat_map(table => table.results.readings.values())
 }
 
-fn commands_after_load() -> Text { Reader.commands[2..].join(", ") }
-
 test "a series with one measurement sets it once" {
   Reader.set_readings("A1", [:value(0.1), :value(0.2), :value(0.3)], :absorbance(450))
   var session = loaded()
-  run = session.read_series(series_of([:absorbance(450)], cycles: 3))
+  run = session.read_series(series_of("A1", [450], cycles: 3))
   expect readings_of(run) == [:value(0.1), :value(0.2), :value(0.3)]
   expect seconds_of(run) == [0, 60, 120]
-  expect commands_after_load() == "MODE ABS 450, READ A1, KEEP, READ A1, KEEP, READ A1, EJECT"
+  expect after_load(Reader.commands) == "MODE ABS 450, READ A1, KEEP, READ A1, KEEP, READ A1, EJECT"
 }
 
 test "a series with two measurements sets one before every read" {
   var session = loaded()
-  _ = session.read_series(series_of([:absorbance(450), :absorbance(620)], cycles: 2))
-  expect commands_after_load()
+  _ = session.read_series(series_of("A1", [450, 620], cycles: 2))
+  expect after_load(Reader.commands)
     == "MODE ABS 450, READ A1, KEEP, MODE ABS 620, READ A1, KEEP, "
       + "MODE ABS 450, READ A1, KEEP, MODE ABS 620, READ A1, EJECT"
 }
@@ -61,29 +41,27 @@ test "a measurement isn't set again for another plate and other wells" {
   var session = loaded()
   _ = read_a1(edit session, :absorbance(450))
   session.load(:wells_1536)
-  started = session.start(one_well("AF48", :wells_1536), :absorbance(450))
+  started = session.start(select("AF48", :wells_1536), :absorbance(450))
   expect session.collect(take started).get("AF48") == :value(0.3248)
-  expect commands_after_load() == "MODE ABS 450, READ A1, EJECT, LOAD 1536, READ AF48, EJECT"
+  expect after_load(Reader.commands) == "MODE ABS 450, READ A1, EJECT, LOAD 1536, READ AF48, EJECT"
 }
-
-fn at_gain(gain: Gain) -> Measurement { :fluorescence(excitation: 485, emission: 528, gain) }
 
 test "another gain is another measurement" {
   var session = loaded()
   _ = read_a1(edit session, at_gain(100), keep_plate: true)
   _ = read_a1(edit session, at_gain(60), keep_plate: true)
   _ = read_a1(edit session, at_gain(60))
-  expect commands_after_load()
+  expect after_load(Reader.commands)
     == "MODE FLUOR 485 528 100, READ A1, KEEP, MODE FLUOR 485 528 60, READ A1, KEEP, READ A1, EJECT"
 }
 
 test "a measurement isn't set again after a read that was aborted" {
   var session = loaded()
-  started = session.start(one_well(), :absorbance(450))
+  started = session.start(select("A1"), :absorbance(450))
   session.abort(take started)
   session.load(:wells_96)
   _ = read_a1(edit session, :absorbance(450))
-  expect commands_after_load() == "MODE ABS 450, READ A1, ABORT, LOAD 96, READ A1, EJECT"
+  expect after_load(Reader.commands) == "MODE ABS 450, READ A1, ABORT, LOAD 96, READ A1, EJECT"
 }
 
 test "a measurement isn't set again after a read that failed" {
@@ -93,7 +71,7 @@ test "a measurement isn't set again after a read that failed" {
   Reader.close_lid()
   session.load(:wells_96)
   _ = read_a1(edit session, :absorbance(450))
-  expect commands_after_load() == "MODE ABS 450, READ A1, ABORT, LOAD 96, READ A1, EJECT"
+  expect after_load(Reader.commands) == "MODE ABS 450, READ A1, ABORT, LOAD 96, READ A1, EJECT"
 }
 
 fn set_two_wavelengths() {
@@ -105,9 +83,9 @@ test "a series doesn't set the measurement of the single read before it" {
   set_two_wavelengths()
   var session = loaded()
   _ = read_a1(edit session, :absorbance(450), keep_plate: true)
-  run = session.read_series(series_of([:absorbance(450), :absorbance(620)], cycles: 1))
+  run = session.read_series(series_of("A1", [450, 620], cycles: 1))
   expect readings_of(run) == [:value(1.2), :value(0.05)]
-  expect commands_after_load()
+  expect after_load(Reader.commands)
     == "MODE ABS 450, READ A1, KEEP, READ A1, KEEP, MODE ABS 620, READ A1, EJECT"
 }
 
@@ -117,7 +95,7 @@ test "a new session sets the measurement again" {
   first.close()
   var second = loaded()
   _ = read_a1(edit second, :absorbance(450))
-  expect commands_after_load()
+  expect after_load(Reader.commands)
     == "MODE ABS 450, READ A1, EJECT, HELLO 1, LOAD 96, MODE ABS 450, READ A1, EJECT"
 }
 
@@ -134,7 +112,7 @@ test "a plate isn't read with the measurement that a refused read left behind" {
   _ = read_a1(edit session, :absorbance(450), keep_plate: true)
   try_with_lid_open(edit session, [:absorbance(620)])
   expect read_a1(edit session, :absorbance(450)) == :value(1.2)
-  expect commands_after_load()
+  expect after_load(Reader.commands)
     == "MODE ABS 450, READ A1, KEEP, MODE ABS 620, READ A1, MODE ABS 450, READ A1, EJECT"
 }
 
@@ -142,7 +120,7 @@ test "a read that was refused sets its measurement again when it's retried" {
   var session = loaded()
   try_with_lid_open(edit session, [:absorbance(450)])
   _ = read_a1(edit session, :absorbance(450))
-  expect commands_after_load() == "MODE ABS 450, READ A1, MODE ABS 450, READ A1, EJECT"
+  expect after_load(Reader.commands) == "MODE ABS 450, READ A1, MODE ABS 450, READ A1, EJECT"
 }
 
 test "refusals that leave the reader with the last read's measurement don't have it set again" {
@@ -153,7 +131,7 @@ test "refusals that leave the reader with the last read's measurement don't have
   try_with_lid_open(edit session, [:absorbance(450), :absorbance(620), :absorbance(450)])
   expect read_a1(edit session, :absorbance(900)) fails :refused("RANGE")
   expect read_a1(edit session, :absorbance(450)) == :value(1.2)
-  expect commands_after_load()
+  expect after_load(Reader.commands)
     == "MODE ABS 450, READ A1, KEEP, READ A1, MODE ABS 620, READ A1, MODE ABS 450, READ A1, "
       + "MODE ABS 900, READ A1, EJECT"
 }
@@ -173,7 +151,7 @@ SlowOptics is Reader {
 test "a fast series catches up on a reader that's slow to set its measurement" {
   var session = loaded()
   run = with Reader = (SlowOptics {}) {
-    session.read_series(series_of([:absorbance(450)], cycles: 10, interval: 2s))
+    session.read_series(series_of("A1", [450], cycles: 10, interval: 2s))
   }
 
   expect seconds_of(run) == [3, 3, 4, 6, 8, 10, 12, 14, 16, 18]
@@ -189,17 +167,13 @@ const near_misses: List<Measurement> = [
   :fluorescence(excitation: 485, emission: 528, gain: 0),
 ]
 
-fn modes_sent() -> Int {
-  Reader.commands.count(command => command.starts_with("MODE "))
-}
-
 test "two measurements are the same only if every part of them is" {
   first = each(near_misses)
   second = each(near_misses)
   var session = loaded()
   _ = read_a1(edit session, first, keep_plate: true)
   _ = read_a1(edit session, second)
-  expect modes_sent() == if first == second { 1 } else { 2 }
+  expect count_sent(Reader.commands, "MODE") == if first == second { 1 } else { 2 }
 }
 
 // A place in near_misses. With so few, the steps often name the same one.
@@ -226,21 +200,28 @@ test "whatever came before a read, it's made with the measurement that was asked
   var session = loaded()
   for step in steps {
     if Reader.plate is none { session.load(:wells_96) }
-    modes_before = modes_sent()
+    modes_before = count_sent(Reader.commands, "MODE")
     match step {
       :read(at, keep_plate) => {
         expect read_a1(edit session, near_misses[at], keep_plate) == :value(Value.units(at))
       }
       :series(at, cycles, keep_plate) => {
-        run = session.read_series(series_of([near_misses[at]], cycles), keep_plate)
+        series = Series {
+          wells: select("A1"),
+          measurements: [near_misses[at]],
+          cycles,
+          interval: 60s,
+        }
+
+        run = session.read_series(series, keep_plate)
         expect readings_of(run) == List.filled(cycles, Reading.value(Value.units(at)))
       }
       :abort(at) => {
-        started = session.start(one_well(), near_misses[at])
+        started = session.start(select("A1"), near_misses[at])
         session.abort(take started)
       }
       :break_off(at) => {
-        started = session.start(one_well(), near_misses[at])
+        started = session.start(select("A1"), near_misses[at])
         Reader.open_lid()
         expect session.collect(take started) fails :lid_open
         Reader.close_lid()
@@ -253,6 +234,6 @@ test "whatever came before a read, it's made with the measurement that was asked
       }
     }
 
-    expect modes_sent() <= modes_before + 1
+    expect count_sent(Reader.commands, "MODE") <= modes_before + 1
   }
 }

@@ -1,8 +1,7 @@
 // Runs generated scripts on a session, and on a plain model of the rules in NOTES.md.
 
-import platereader {
-  Error, Format, Measurement, Reader, Selection, Series, Session, Value, fake_instrument,
-}
+import platereader { Error, Format, Measurement, Reader, Series, Session }
+import ./support/helpers { open, select }
 
 with platereader
 
@@ -114,21 +113,12 @@ fn Model.eject(edit self) {
   @plate = none
 }
 
-fn corners(format: Format) -> Selection {
-  var wells = Selection.new(format)
-  for name in ["H12", "A1"] {
-    wells.add(name) catch e { panic("{e}") }
-  }
-
-  wells
-}
-
 fn perform(edit session: Session, step: Step) {
   match step {
     :load(format) => session.load(format)
     :eject => session.eject()
     :read(format, wavelength, ending) => {
-      started = session.start(corners(format), :absorbance(wavelength))
+      started = session.start(select("H12 A1", format), :absorbance(wavelength))
       match ending {
         :collect | :keep => {
           table = session.collect(take started, keep_plate: ending is :keep)
@@ -140,7 +130,7 @@ fn perform(edit session: Session, step: Step) {
     }
     :series(format, filters, cycles, keep_plate) => {
       measurements = filters.map(filter => Measurement.absorbance(filter.wavelength))
-      series = Series { wells: corners(format), measurements, cycles, interval: 1h }
+      series = Series { wells: select("H12 A1", format), measurements, cycles, interval: 1h }
       results = session.read_series(series, keep_plate) catch e { fail e.cause }
       expect results.tables.size == cycles * filters.size
     }
@@ -151,7 +141,7 @@ fn perform(edit session: Session, step: Step) {
 
 test "a session agrees with a plain model" (steps: List<Step>) {
   Reader.refuse_measurement(:absorbance(Filter.infrared.wavelength), "RANGE")
-  var session = Session.open(Reader.dial(fake_instrument())), model = Model {}
+  var session = open(), model = Model {}
   for step in steps {
     if model.apply(step) is some(expected) {
       expect perform(edit session, step) fails error and "{error}" == "{expected}"

@@ -1,35 +1,13 @@
 // Series of reads, through the names that a user sees.
 
 import platereader {
-  Link, Nanometers, NoSuchWell, Reader, Reading, Selection, Series, SeriesError, SeriesResults,
-  Session, fake_instrument,
+  Link, Nanometers, NoSuchWell, Reader, Reading, Selection, SeriesError, SeriesResults,
 }
 import sim
 import tasks
+import ./support/helpers { after_load, loaded, nearest_second, open, series_of }
 
 with platereader
-
-fn loaded() -> Session {
-  var session = Session.open(Reader.dial(fake_instrument()))
-  session.load(:wells_96)
-  session
-}
-
-fn series_of(
-  names: [Str],
-  wavelengths: [Nanometers],
-  cycles: Int,
-  interval: Duration = 60s,
-) -> Series {
-  var wells = Selection.new(:wells_96)
-  for name in names {
-    wells.add(name) catch e { panic("{e}") }
-  }
-
-  Series { wells, measurements: wavelengths.map(nm => :absorbance(nm)), cycles, interval }
-}
-
-fn nearest_second(duration: Duration) -> Int { (duration + 500ms) / 1s }
 
 // Returns each table's cycle, wavelength and time.
 fn schedule(results: SeriesResults) -> List<(Int, Int, Int)> {
@@ -44,15 +22,13 @@ fn course(results: SeriesResults, name: Str, wavelength: Nanometers) -> List<(In
     .map(point => (nearest_second(point.elapsed), point.reading))
 }
 
-fn commands_after_load() -> List<Text> { copy Reader.commands[2..] }
-
 test "a series reads each measurement in each cycle, and keeps the plate until the last" {
   Reader.set_readings("A1", [:value(0.1), :value(0.2)], :absorbance(450))
   Reader.set_readings("A1", [:value(0.05)])
   Reader.drop_line("A1", in_read: 1)
   var session = loaded()
   began = Clock.monotonic()
-  results = session.read_series(series_of(["A1", "B7"], [450, 620], cycles: 3))
+  results = session.read_series(series_of("A1 B7", [450, 620], cycles: 3))
   expect nearest_second(Clock.monotonic() - began) == 120
   expect schedule(results)
     == [(0, 450, 0), (0, 620, 0), (1, 450, 60), (1, 620, 60), (2, 450, 120), (2, 620, 120)]
@@ -67,7 +43,7 @@ test "a series reads each measurement in each cycle, and keeps the plate until t
 
   expect course(results, "A1", 450) == [(0, :value(0.1)), (60, :value(0.2)), (120, :value(0.2))]
   expect course(results, "A1", 620) == [(0, :value(0.05)), (60, :value(0.05)), (120, :value(0.05))]
-  expect commands_after_load().join(", ")
+  expect after_load(Reader.commands)
     == "MODE ABS 450, READ A1 B7, RESEND A1, KEEP, MODE ABS 620, READ A1 B7, KEEP, "
       + "MODE ABS 450, READ A1 B7, KEEP, MODE ABS 620, READ A1 B7, KEEP, "
       + "MODE ABS 450, READ A1 B7, KEEP, MODE ABS 620, READ A1 B7, EJECT"
@@ -77,13 +53,13 @@ test "a series reads each measurement in each cycle, and keeps the plate until t
 test "a time course is empty for what wasn't read, and refuses a name that's off the plate" {
   Reader.set_readings("B7", [:value(3), :over_range])
   var session = loaded()
-  results = session.read_series(series_of(["B7"], [450], cycles: 2))
+  results = session.read_series(series_of("B7", [450], cycles: 2))
   expect course(results, "B07", 450) == [(0, :value(3)), (60, :over_range)]
   expect course(results, "A1", 450) == [] and course(results, "B7", 620) == []
   expect course(results, "I1", 450) fails NoSuchWell { .. }
 
   // The plate is out now, so this one has no tables.
-  _ = session.read_series(series_of(["B7"], [450], cycles: 2)) catch error {
+  _ = session.read_series(series_of("B7", [450], cycles: 2)) catch error {
     expect course(error.finished, "B7", 450) == []
     expect course(error.finished, "I1", 450) fails NoSuchWell { .. }
     return
@@ -96,7 +72,7 @@ test "late cycles start at once, and don't delay the ones after them" {
   Reader.stall_after("A1", 25s, in_read: 1)
   var session = loaded()
   results =
-    session.read_series(series_of(["A1", "A2"], [450], cycles: 4, interval: 10s), keep_plate: true)
+    session.read_series(series_of("A1 A2", [450], cycles: 4, interval: 10s), keep_plate: true)
   expect schedule(results) == [(0, 450, 0), (1, 450, 25), (2, 450, 25), (3, 450, 30)]
   expect Reader.plate == :wells_96
   session.eject()
@@ -107,7 +83,7 @@ test "a table's time is when the reader accepted its read" {
   var session = loaded()
   Reader.stall(7s)
   Reader.stall_after("A1", 5s)
-  expect schedule(session.read_series(series_of(["A1"], [450, 620], cycles: 1)))
+  expect schedule(session.read_series(series_of("A1", [450, 620], cycles: 1)))
     == [(0, 450, 7), (0, 620, 12)]
 }
 
@@ -115,7 +91,7 @@ test "a lid that opens ends a series, which gives the tables that it had finishe
   Reader.open_lid_after("A1", in_read: 4)
   var session = loaded()
   expect session.read_series(
-    series_of(["A1", "A2"], [450, 620], cycles: 3),
+    series_of("A1 A2", [450, 620], cycles: 3),
     keep_plate: true,
   ) fails error
     and error.cause is :lid_open
@@ -126,35 +102,37 @@ test "a lid that opens ends a series, which gives the tables that it had finishe
 
 test "a series that makes no sense is refused, with nothing sent" {
   var session = loaded()
-  expect session.read_series(series_of(["A1"], [450], cycles: each(0, -1))) fails SeriesError {
+  expect session.read_series(series_of("A1", [450], cycles: each(0, -1))) fails SeriesError {
     cause: :no_cycles,
     ..,
   }
 
-  expect session.read_series(series_of(["A1"], [], cycles: 1)) fails SeriesError {
+  expect session.read_series(series_of("A1", [], cycles: 1)) fails SeriesError {
     cause: :no_measurements,
     ..,
   }
 
-  expect session.read_series(series_of(["A1"], [450, 450], cycles: 1)) fails SeriesError {
+  expect session.read_series(series_of("A1", [450, 450], cycles: 1)) fails SeriesError {
     cause: :repeated_measurement(:absorbance(450)),
     ..,
   }
 
-  expect session.read_series(series_of(["A1"], [450, 620, 405, 620], cycles: 1)) fails SeriesError {
+  expect session.read_series(series_of("A1", [450, 620, 405, 620], cycles: 1)) fails SeriesError {
     cause: :repeated_measurement(:absorbance(620)),
     ..,
   }
 
-  expect session.read_series(
-    series_of(["A1"], [450], cycles: 1, interval: -1us)
-  ) fails SeriesError { cause: :negative_interval, .. }
-  expect commands_after_load() == [] and Reader.plate == :wells_96
+  expect session.read_series(series_of("A1", [450], cycles: 1, interval: -1us)) fails SeriesError {
+    cause: :negative_interval,
+    ..,
+  }
+
+  expect after_load(Reader.commands) == "" and Reader.plate == :wells_96
 }
 
 test "a series that's out of turn or for the wrong format is refused, with nothing sent" {
-  series = series_of(["A1"], [450], cycles: 2)
-  var session = Session.open(Reader.dial(fake_instrument()))
+  series = series_of("A1", [450], cycles: 2)
+  var session = open()
   expect session.read_series(series) fails SeriesError { cause: :no_plate, .. }
   session.load(:wells_384)
   expect session.read_series(series) fails SeriesError {
@@ -171,15 +149,15 @@ test "a series that's out of turn or for the wrong format is refused, with nothi
 test "a refusal leaves the plate in only if it's of the very first read" {
   Reader.refuse_measurement(:absorbance(900), "RANGE")
   var session = loaded()
-  expect session.read_series(series_of(["A1"], [900, 450], cycles: 1)) fails error
+  expect session.read_series(series_of("A1", [900, 450], cycles: 1)) fails error
     and error.cause is :refused("RANGE")
     and schedule(error.finished) == []
   expect Reader.plate == :wells_96
-  expect session.read_series(series_of(["A1"], [450, 900], cycles: 1)) fails error
+  expect session.read_series(series_of("A1", [450, 900], cycles: 1)) fails error
     and error.cause is :refused("RANGE")
     and schedule(error.finished) == [(0, 450, 0)]
-  expect commands_after_load()
-    == ["MODE ABS 900", "MODE ABS 450", "READ A1", "KEEP", "MODE ABS 900", "EJECT"]
+  expect after_load(Reader.commands)
+    == "MODE ABS 900, MODE ABS 450, READ A1, KEEP, MODE ABS 900, EJECT"
   expect Reader.plate is none and session.is_open()
 }
 
@@ -198,7 +176,7 @@ fn stop_after(
 
 test "a series that's canceled between cycles ends at once, and ejects the plate" {
   var session = loaded()
-  series = series_of(["A1"], [450], cycles: 5)
+  series = series_of("A1", [450], cycles: 5)
   keep_plate = each(false, true)
   began = Clock.monotonic()
   expect stop_after(90s, each(Stop.all), () => session.read_series(series, keep_plate)) fails error
@@ -222,22 +200,21 @@ Without is Reader {
 test "a reader that has no KEEP can run a series of one read, and gives one table of any other" {
   var session = loaded()
   with Reader = (Without { command: "KEEP" }) {
-    expect schedule(session.read_series(series_of(["A1"], [450], cycles: 1))) == [(0, 450, 0)]
+    expect schedule(session.read_series(series_of("A1", [450], cycles: 1))) == [(0, 450, 0)]
     session.load(:wells_96)
-    expect session.read_series(series_of(["A1"], [450], cycles: 2)) fails error
+    expect session.read_series(series_of("A1", [450], cycles: 2)) fails error
       and error.cause is :not_kept(_)
       and schedule(error.finished) == [(0, 450, 0)]
   }
 
-  expect commands_after_load()
-    == ["MODE ABS 450", "READ A1", "EJECT", "LOAD 96", "READ A1", "KEEP ?"]
+  expect after_load(Reader.commands) == "MODE ABS 450, READ A1, EJECT, LOAD 96, READ A1, KEEP ?"
   expect not session.is_open() and Reader.plate is none
 }
 
 test "a series whose plate won't eject still gives every table" {
   var session = loaded()
   with Reader = (Without { command: "EJECT" }) {
-    expect session.read_series(series_of(["A1"], [450], cycles: 2)) fails error
+    expect session.read_series(series_of("A1", [450], cycles: 2)) fails error
       and error.cause is :not_ejected(_)
       and schedule(error.finished) == [(0, 450, 0), (1, 450, 60)]
   }
@@ -249,7 +226,7 @@ test "a series that fails between reads says why, even if it has to hang up to e
   Reader.refuse_measurement(:absorbance(900), "RANGE")
   var session = loaded()
   with Reader = (Without { command: "EJECT" }) {
-    expect session.read_series(series_of(["A1"], [450, 900], cycles: 1)) fails error
+    expect session.read_series(series_of("A1", [450, 900], cycles: 1)) fails error
       and error.cause is :refused("RANGE")
       and schedule(error.finished) == [(0, 450, 0)]
   }
@@ -274,7 +251,7 @@ test "each cycle starts when it's due, or as soon as the one before it ends" (
 
   var session = loaded()
   began = Clock.monotonic()
-  results = session.read_series(series_of(["A1"], [450, 620], cycles: 4, interval: 1s * interval))
+  results = session.read_series(series_of("A1", [450, 620], cycles: 4, interval: 1s * interval))
   expect results.tables.map(table => table.elapsed) == expected
   expect Clock.monotonic() - began == 1s * now
 }
@@ -282,7 +259,7 @@ test "each cycle starts when it's due, or as soon as the one before it ends" (
 test "a series with no end in sight runs until it's canceled" {
   var session = loaded()
   (interval, tables) = each((1h, 3), (forever, 1))
-  series = series_of(["A1"], [450], cycles: Int.max_value(), interval)
+  series = series_of("A1", [450], cycles: Int.max_value(), interval)
   expect stop_after(150m, :cancel, () => session.read_series(series)) fails error
     and error.cause is :canceled
     and error.finished.tables.size == tables
@@ -290,12 +267,12 @@ test "a series with no end in sight runs until it's canceled" {
 
 test "nothing is sent between cycles, so a lid that opens then is met by the next read" {
   var session = loaded()
-  series = series_of(["A1"], [450], cycles: 2, interval: 1h)
+  series = series_of("A1", [450], cycles: 2, interval: 1h)
   expect tasks.all(
     () => session.read_series(series, keep_plate: true),
     () => {
       _ = tasks.sleep(59m)
-      expect commands_after_load() == ["MODE ABS 450", "READ A1", "KEEP"]
+      expect after_load(Reader.commands) == "MODE ABS 450, READ A1, KEEP"
       Reader.open_lid()
     },
   ) fails error
