@@ -3,6 +3,7 @@ import ./tests/support/helpers {
   a1_to_a3, after_read, at_gain, describe, is_usual, loaded, open, read_wells, select,
   usual_reading,
 }
+import ./tests/support/stubs { Alarmist, Babbler, BlackHole, Clog, Garbler }
 
 with platereader
 
@@ -419,18 +420,6 @@ test "a fault that the reader doesn't stand by is taken for noise, and can't hol
   }
 }
 
-// Turns each line of a stream into a fault, though the reader has none.
-type Alarmist {}
-
-Alarmist is Reader {
-  forward dial, send, hang_up
-
-  fn receive(self, edit link: Link) -> Reader.receive {
-    answer = Reader.receive(edit link)
-    if answer is :line(line) and not line.starts_with("OK ") { :line("FAULT LAMP") } else { answer }
-  }
-}
-
 test "a read outlasts a short stall" {
   Reader.stall_after("A1", 45s)
   var session = loaded()
@@ -473,19 +462,6 @@ test "a dial that's late, canceled or broken says which" {
   expect open() fails :disconnected
 }
 
-// Never connects, like a reader that's switched off. As with Tcp, the dial gives the same answer
-// whether its own 10 s ran out or its caller's time did.
-type BlackHole {}
-
-BlackHole is Reader {
-  forward send, receive, hang_up
-
-  fn dial(self, _instrument: grants.Peer) -> Reader.dial {
-    _ = tasks.sleep(10s)
-    :unreachable(:timed_out)
-  }
-}
-
 test "an unanswered dial is blamed on the reader only if the script was still waiting" {
   with Reader = (BlackHole {}) {
     expect open() fails :unreachable(:timed_out)
@@ -496,17 +472,6 @@ test "an unanswered dial is blamed on the reader only if the script was still wa
 test "a dial that was canceled while it connected isn't blamed on the reader" {
   Reader.dial.answer_next(:unreachable(:canceled))
   expect open() fails :canceled
-}
-
-// Garbles each command that has this verb, so that the reader refuses it with SYNTAX.
-type Garbler { verb: Text }
-
-Garbler is Reader {
-  forward dial, receive, hang_up
-
-  fn send(self, link: Link, line: Str) -> Reader.send {
-    if line.starts_with(@verb) { Reader.send(link, "{@verb} ?") } else { Reader.send(link, line) }
-  }
 }
 
 test "a plate isn't read with the last read's settings if its own are refused" {
@@ -550,34 +515,12 @@ test "a read that fails says why, even if its abort is refused" {
   expect not session.is_open() and Reader.plate is none
 }
 
-// Never takes a command, like a reader that has stopped reading from its connection.
-type Clog {}
-
-Clog is Reader {
-  forward dial, receive, hang_up
-
-  fn send(self, _link: Link, _line: Str) -> Reader.send {
-    if tasks.sleep(24h) is :woke { :closed } else { :timed_out }
-  }
-}
-
 test "a command that can't be sent is given up after `timeout`" {
   var session = loaded(options: Options { timeout: 2s })
   began = Clock.monotonic()
   with Reader = (Clog {}) { expect session.eject() fails :stalled }
   expect 2s <= Clock.monotonic() - began < 3s
   expect not session.is_open() and Reader.plate is none
-}
-
-// Repeats one line every second, in place of whatever the reader sends.
-type Babbler { line: Text }
-
-Babbler is Reader {
-  forward dial, send, hang_up
-
-  fn receive(self, edit _link: Link) -> Reader.receive {
-    if tasks.sleep(1s) is :woke { :line(@line) } else { :canceled }
-  }
 }
 
 test "a reader that never stops talking doesn't hold a read for ever" {

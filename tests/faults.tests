@@ -1,13 +1,13 @@
 // Reads under generated and simulated faults, through the names that a user sees. The fake itself
 // fails any test in which a command is sent while another awaits its reply.
 
-import grants
 import platereader {
-  Error, Format, Link, Measurement, ReadNumber, Reader, Reading, Results, Series, SeriesTable,
-  Session, Value, Well,
+  Error, Format, Measurement, ReadNumber, Reader, Reading, Results, Series, SeriesTable, Session,
+  Value, Well,
 }
 import tasks
 import ./support/helpers { at_gain, is_usual, loaded, open, read_wells, select }
+import ./support/stubs { Freezer, Laggard }
 
 with platereader
 
@@ -140,32 +140,6 @@ test "scripts that compete for one reader each get their own wells" {
 
   expect tables == expected.map((name, reading) => Map.of_pairs([(name, reading)]))
   expect Reader.plate is none
-}
-
-// Passes on so many waits, and then sits out each one until it's interrupted.
-type Freezer { waits_left: Int }
-
-fn Freezer.freezes(edit self) -> Bool {
-  @waits_left -= 1
-  @waits_left < 0 and tasks.sleep(24h) is not :woke
-}
-
-Freezer is Reader {
-  forward hang_up
-
-  // Tcp reports an interrupted dial in one of these ways.
-  fn dial(edit self, instrument: grants.Peer) -> Reader.dial {
-    if not @freezes() { return Reader.dial(instrument) }
-    :unreachable(if tasks.cancel_reason() is :timed_out { :timed_out } else { :canceled })
-  }
-
-  fn send(edit self, link: Link, line: Str) -> Reader.send {
-    if @freezes() { :canceled } else { Reader.send(link, line) }
-  }
-
-  fn receive(edit self, edit link: Link) -> Reader.receive {
-    if @freezes() { :canceled } else { Reader.receive(edit link) }
-  }
 }
 
 // Returns how a script ends if the reader freezes after so many waits.
@@ -304,29 +278,13 @@ test "a series that's canceled while the reader is slow to keep the plate still 
   series = prepare_series(interval: 0s)
   var session = loaded(:wells_1536)
   slow_read = each(1..=4)
-  (tables, failure) = with Reader = (SlowToKeep { keeps_left: slow_read }) {
+  (tables, failure) = with Reader = (Laggard { verb: "KEEP", only_nth: slow_read }) {
     tasks.limit_waits(1s, () => check_series(edit session, series, keep_plate: true))
   }
 
   expect tables == slow_read and failure is :canceled
   expect Reader.commands.last_items(2) == ["KEEP", "EJECT"]
   expect Reader.plate is none and session.is_open()
-}
-
-// Takes 3 s to pass on one KEEP.
-type SlowToKeep { keeps_left: Int }
-
-SlowToKeep is Reader {
-  forward dial, receive, hang_up
-
-  fn send(edit self, link: Link, line: Str) -> Reader.send {
-    if line == "KEEP" {
-      @keeps_left -= 1
-      if @keeps_left == 0 { _ = tasks.sleep(3s) }
-    }
-
-    Reader.send(link, line)
-  }
 }
 
 test "another script can't get at the reader between a series' cycles" {

@@ -1,10 +1,10 @@
 // When a read sends MODE and when it leaves it out, through the names that a user sees.
 
-import platereader { Link, Measurement, Reader, Reading, Series, SeriesResults, Session, Value }
-import tasks
+import platereader { Measurement, Reader, Reading, Series, SeriesResults, Session, Value }
 import ./support/helpers {
   after_load, at_gain, count_sent, loaded, nearest_second, read_wells, select, series_of,
 }
+import ./support/stubs { Laggard }
 
 with platereader
 
@@ -136,21 +136,9 @@ test "refusals that leave the reader with the last read's measurement don't have
       + "MODE ABS 900, READ A1, EJECT"
 }
 
-// Takes 3 s to pass on each MODE, like a reader that moves its optics.
-type SlowOptics {}
-
-SlowOptics is Reader {
-  forward dial, receive, hang_up
-
-  fn send(self, link: Link, line: Str) -> Reader.send {
-    if line.starts_with("MODE ") { _ = tasks.sleep(3s) }
-    Reader.send(link, line)
-  }
-}
-
 test "a fast series catches up on a reader that's slow to set its measurement" {
   var session = loaded()
-  run = with Reader = (SlowOptics {}) {
+  run = with Reader = (Laggard { verb: "MODE" }) {
     session.read_series(series_of("A1", [450], cycles: 10, interval: 2s))
   }
 

@@ -1,11 +1,12 @@
 // Series of reads, through the names that a user sees.
 
 import platereader {
-  Link, Nanometers, NoSuchWell, Reader, Reading, Selection, SeriesError, SeriesResults,
+  Nanometers, NoSuchWell, Reader, Reading, Selection, SeriesError, SeriesResults,
 }
 import sim
 import tasks
 import ./support/helpers { after_load, loaded, nearest_second, open, series_of }
+import ./support/stubs { Garbler }
 
 with platereader
 
@@ -186,20 +187,9 @@ test "a series that's canceled between cycles ends at once, and ejects the plate
   expect Reader.commands.last() == "EJECT" and Reader.plate is none and session.is_open()
 }
 
-// Garbles one command, so that the reader refuses it with SYNTAX, as if it didn't know it.
-type Without { command: Text }
-
-Without is Reader {
-  forward dial, receive, hang_up
-
-  fn send(self, link: Link, line: Str) -> Reader.send {
-    if line == @command { Reader.send(link, "{line} ?") } else { Reader.send(link, line) }
-  }
-}
-
 test "a reader that has no KEEP can run a series of one read, and gives one table of any other" {
   var session = loaded()
-  with Reader = (Without { command: "KEEP" }) {
+  with Reader = (Garbler { verb: "KEEP" }) {
     expect schedule(session.read_series(series_of("A1", [450], cycles: 1))) == [(0, 450, 0)]
     session.load(:wells_96)
     expect session.read_series(series_of("A1", [450], cycles: 2)) fails error
@@ -213,7 +203,7 @@ test "a reader that has no KEEP can run a series of one read, and gives one tabl
 
 test "a series whose plate won't eject still gives every table" {
   var session = loaded()
-  with Reader = (Without { command: "EJECT" }) {
+  with Reader = (Garbler { verb: "EJECT" }) {
     expect session.read_series(series_of("A1", [450], cycles: 2)) fails error
       and error.cause is :not_ejected(_)
       and schedule(error.finished) == [(0, 450, 0), (1, 450, 60)]
@@ -225,7 +215,7 @@ test "a series whose plate won't eject still gives every table" {
 test "a series that fails between reads says why, even if it has to hang up to eject the plate" {
   Reader.refuse_measurement(:absorbance(900), "RANGE")
   var session = loaded()
-  with Reader = (Without { command: "EJECT" }) {
+  with Reader = (Garbler { verb: "EJECT" }) {
     expect session.read_series(series_of("A1", [450, 900], cycles: 1)) fails error
       and error.cause is :refused("RANGE")
       and schedule(error.finished) == [(0, 450, 0)]
