@@ -41,8 +41,8 @@ test "whenever a signal comes, the plate comes out and every finished table is p
 }
 
 test "however keeping or ejecting the plate fails, every finished table is printed" {
-  (command, finished) = each(("KEEP", 1), ("EJECT", 3))
-  Net.fail_at(command, each(Mishap.all))
+  (verb, finished) = each(("KEEP", 1), ("EJECT", 3))
+  Net.fail_at(verb, each(Mishap.all))
   expect run_demo(cycles: 3) == 1
   expect Console.print.calls.size == 96 * finished
   expect Log.lines is [report] and report.contains("the read finished, but")

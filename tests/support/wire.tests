@@ -15,8 +15,8 @@ pub type Wire {
   pub pace: Duration = 0s,
   // The commands that never get a reply, by their verbs.
   pub ignored: List<Text> = [],
-  // The connection is lost at this command.
-  lost_at: Text? = none,
+  // The commands at which the connection is lost, by their verbs.
+  lost_at: List<Text> = [],
   // The code that each of these commands is refused with, by its verb.
   pub refusals: Map<Text, Text> = Map(),
   // What it writes for these wells, in place of their usual lines.
@@ -50,12 +50,13 @@ pub fn Wire.new() -> Wire { Wire {} }
 // The ways in which a reader can fail to carry out a command.
 pub type Mishap = jammed | lid_open | unanswered | disconnected
 
-pub fn Wire.fail_at(edit self, command: Str, mishap: Mishap) {
+// Has each command with this verb fail, from now on.
+pub fn Wire.fail_at(edit self, verb: Str, mishap: Mishap) {
   match mishap {
-    :jammed => @refusals[command] = "JAMMED"
-    :lid_open => @refusals[command] = "LID_OPEN"
-    :unanswered => @ignored.push(command)
-    :disconnected => @lost_at = command
+    :jammed => @refusals[verb] = "JAMMED"
+    :lid_open => @refusals[verb] = "LID_OPEN"
+    :unanswered => @ignored.push(verb)
+    :disconnected => @lost_at.push(verb)
   }
 }
 
@@ -96,9 +97,10 @@ pub Wire is Net {
       Sim.fail("{command} was sent while another awaited its reply")
     }
 
-    if @lost_at == command { return :closed }
+    words = command.words().list()
+    if @lost_at.has(words[0]) { return :closed }
     @commands.push(command)
-    @answer(command.words().list())
+    @answer(words)
     :sent
   }
 
