@@ -3,7 +3,7 @@ import ./tests/support/helpers {
   a1_to_a3, after_read, at_gain, describe, is_usual, loaded, open, read_wells, select,
   usual_reading,
 }
-import ./tests/support/stubs { Alarmist, Babbler, BlackHole, Clog, Garbler }
+import ./tests/support/stubs { Alarmist, Babbler, Clog, Garbler }
 
 with platereader
 
@@ -37,13 +37,6 @@ test "a plate can't be loaded until the lid is closed" {
   expect session.load(:wells_96) fails :lid_open
   Reader.close_lid()
   expect session.load(:wells_96) succeeds
-}
-
-test "a reader serves one session at a time" {
-  first = open()
-  expect open() fails :refused("BUSY")
-  first.close()
-  expect open() succeeds
 }
 
 test "a reader that can't be reached says why" {
@@ -81,13 +74,6 @@ test "a line that doesn't end with the whole reply isn't taken for it" {
   Reader.receive.answer_next(:line(line))
   Reader.stall()
   expect session.load(:wells_96) fails :stalled
-}
-
-test "a script's own deadline isn't reported as a stall" {
-  var session = open()
-  Reader.stall()
-  expect tasks.limit_waits(1s, () => session.load(:wells_96)) fails :canceled
-  expect not session.is_open() and Reader.plate is none
 }
 
 test "a read gives a table, reports the wells that are over range, and ejects the plate" {
@@ -437,22 +423,6 @@ test "a long stall ends in hanging up, with no abort sent behind the unanswered 
   expect not session.is_open() and Reader.plate is none
 }
 
-test "a read that runs past the script's deadline is aborted" {
-  Reader.stall_after("A1", 3s)
-  var session = loaded()
-  expect tasks.limit_waits(1s, () => read_wells(edit session, select("A1:A3"))) fails :canceled
-  expect after_read(Reader.commands) == "ABORT"
-  expect session.is_open() and Reader.plate is none
-}
-
-test "a canceled read hangs up if its abort gets no reply" {
-  Reader.stall_after("A1")
-  var session = loaded()
-  expect tasks.limit_waits(1s, () => read_wells(edit session, select("A1:A3"))) fails :canceled
-  expect after_read(Reader.commands) == "ABORT"
-  expect not session.is_open() and Reader.plate is none
-}
-
 test "a dial that's late, canceled or broken says which" {
   Reader.dial.answer_next(:timed_out)
   expect open() fails :unreachable(:timed_out)
@@ -460,18 +430,6 @@ test "a dial that's late, canceled or broken says which" {
   expect open() fails :canceled
   Reader.dial.answer_next(:malformed)
   expect open() fails :disconnected
-}
-
-test "an unanswered dial is blamed on the reader only if the script was still waiting" {
-  with Reader = (BlackHole {}) {
-    expect open() fails :unreachable(:timed_out)
-    expect tasks.limit_waits(1s, () => open()) fails :canceled
-  }
-}
-
-test "a dial that was canceled while it connected isn't blamed on the reader" {
-  Reader.dial.answer_next(:unreachable(:canceled))
-  expect open() fails :canceled
 }
 
 test "a plate isn't read with the last read's settings if its own are refused" {

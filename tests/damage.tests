@@ -3,8 +3,8 @@
 
 import platereader { Options, Reader, Reading, Selection, Well }
 import tls
-import ./support/wire { Damage, Wire }
 import ./support/helpers { after_load, count_sent, is_usual, loaded, read_wells, select, series_of }
+import ./support/wire { Damage, Wire }
 
 with Net = Wire.new(), Tls = tls.Off {}, Reader = platereader.Tcp {}
 

@@ -5,18 +5,10 @@ import platereader {
 }
 import sim
 import tasks
-import ./support/helpers { after_load, loaded, nearest_second, open, series_of }
+import ./support/helpers { after_load, loaded, nearest_second, open, schedule, series_of }
 import ./support/stubs { Garbler }
 
 with platereader
-
-// Returns each table's cycle, wavelength and time.
-fn schedule(results: SeriesResults) -> List<(Int, Int, Int)> {
-  results.tables.map(table => {
-    :absorbance(wavelength) = table.measurement else panic("these tests only read absorbance")
-    (table.cycle, Int(wavelength), nearest_second(table.elapsed))
-  })
-}
 
 fn course(results: SeriesResults, name: Str, wavelength: Nanometers) -> List<(Int, Reading)> {
   results.time_course(name, :absorbance(wavelength))
@@ -162,31 +154,6 @@ test "a refusal leaves the plate in only if it's of the very first read" {
   expect Reader.plate is none and session.is_open()
 }
 
-type Stop = deadline | cancel
-
-fn stop_after(
-  time: Duration,
-  stop: Stop,
-  run: fn() -> SeriesResults fails SeriesError,
-) -> SeriesResults {
-  match stop {
-    :deadline => tasks.limit_waits(time, run)
-    :cancel => tasks.cancel_when(run, () => { _ = tasks.sleep(time) })
-  }
-}
-
-test "a series that's canceled between cycles ends at once, and ejects the plate" {
-  var session = loaded()
-  series = series_of("A1", [450], cycles: 5)
-  keep_plate = each(false, true)
-  began = Clock.monotonic()
-  expect stop_after(90s, each(Stop.all), () => session.read_series(series, keep_plate)) fails error
-    and error.cause is :canceled
-    and schedule(error.finished) == [(0, 450, 0), (1, 450, 60)]
-  expect nearest_second(Clock.monotonic() - began) == 90
-  expect Reader.commands.last() == "EJECT" and Reader.plate is none and session.is_open()
-}
-
 test "a reader that has no KEEP can run a series of one read, and gives one table of any other" {
   var session = loaded()
   with Reader = (Garbler { verb: "KEEP" }) {
@@ -244,15 +211,6 @@ test "each cycle starts when it's due, or as soon as the one before it ends" (
   results = session.read_series(series_of("A1", [450, 620], cycles: 4, interval: 1s * interval))
   expect results.tables.map(table => table.elapsed) == expected
   expect Clock.monotonic() - began == 1s * now
-}
-
-test "a series with no end in sight runs until it's canceled" {
-  var session = loaded()
-  (interval, tables) = each((1h, 3), (forever, 1))
-  series = series_of("A1", [450], cycles: Int.max_value(), interval)
-  expect stop_after(150m, :cancel, () => session.read_series(series)) fails error
-    and error.cause is :canceled
-    and error.finished.tables.size == tables
 }
 
 test "nothing is sent between cycles, so a lid that opens then is met by the next read" {

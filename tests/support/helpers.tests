@@ -3,7 +3,7 @@
 
 import platereader {
   Format, Gain, Measurement, Nanometers, Options, Reader, Reading, Results, Selection, Series,
-  Session, Value, Well, fake_instrument,
+  SeriesResults, Session, Value, Well, fake_instrument,
 }
 
 pub fn open(options: Options = Options {}) -> Session {
@@ -90,3 +90,11 @@ pub fn count_sent(commands: [Text], verb: Str) -> Int {
 }
 
 pub fn nearest_second(duration: Duration) -> Int { (duration + 500ms) / 1s }
+
+// Returns each table's cycle, wavelength and time.
+pub fn schedule(results: SeriesResults) -> List<(Int, Int, Int)> {
+  results.tables.map(table => {
+    :absorbance(wavelength) = table.measurement else panic("these tests only read absorbance")
+    (table.cycle, Int(wavelength), nearest_second(table.elapsed))
+  })
+}
