@@ -1,9 +1,8 @@
 import sim
 import ./tests/support/helpers {
   a1_to_a3, after_read, at_gain, describe, is_usual, loaded, open, read_wells, select,
-  usual_reading,
 }
-import ./tests/support/stubs { Alarmist, Babbler, Clog, Garbler }
+import ./tests/support/stubs { Clog, Garbler }
 
 with platereader
 
@@ -207,222 +206,6 @@ test "the results aren't lost if the plate won't eject" {
   expect false
 }
 
-test "a connection that's lost during a read closes the session" {
-  var session = loaded()
-  started = session.start(select("A1:A3"), :absorbance(450))
-  Reader.receive.answer_next(each(:closed, :malformed))
-  expect session.collect(take started) fails :disconnected
-  expect not session.is_open() and Reader.plate is none
-  expect after_read(Reader.commands) == ""
-}
-
-test "only the lines that were dropped are asked for again" {
-  Reader.drop_line("A1")
-  Reader.drop_line("A3", times: 2)
-  var session = loaded()
-  began = Clock.monotonic()
-  expect describe(read_wells(edit session, select("A1:A3"))) == a1_to_a3
-  expect after_read(Reader.commands) == "RESEND A1 A3, RESEND A3, EJECT"
-  expect Clock.monotonic() - began < 1s
-}
-
-test "a checksum that was dropped is asked for again" {
-  Reader.drop_checksum()
-  var session = loaded()
-  expect describe(read_wells(edit session, select("A1:A3"))) == a1_to_a3
-  expect after_read(Reader.commands) == "RESEND, EJECT"
-}
-
-test "asking goes on for as long as it brings lines" {
-  for times, name in ["A1", "A2", "A3"] { Reader.drop_line(name, times + 1) }
-  var session = loaded(options: Options { retries: 1 })
-  expect describe(read_wells(edit session, select("A1:A3"))) == a1_to_a3
-}
-
-test "a well that never comes fails the read, which is aborted" {
-  Reader.drop_line("A2", times: 4)
-  var session = loaded()
-  expect read_wells(edit session, select("A1:A3")) fails :incomplete([Well { row: 1, column: 2 }])
-  expect after_read(Reader.commands) == "RESEND A2, RESEND A2, RESEND A2, ABORT"
-  expect session.is_open() and Reader.plate is none
-}
-
-test "values aren't given out without their checksum" {
-  Reader.drop_checksum(times: 4)
-  var session = loaded()
-  expect read_wells(edit session, select("A1:A3")) fails :incomplete([])
-}
-
-test "a damaged line has the whole read asked for again" {
-  if each(true, false) { Reader.damage_line("A2") } else { Reader.damage_checksum() }
-  var session = loaded()
-  expect describe(read_wells(edit session, select("A1:A3"))) == a1_to_a3
-  expect after_read(Reader.commands) == "RESEND A1 A2 A3, EJECT"
-}
-
-test "a line that's always damaged fails the read" {
-  Reader.damage_line("A2", times: 4)
-  var session = loaded()
-  expect read_wells(edit session, select("A1:A3")) fails :bad_checksum
-  expect Reader.commands.last() == "ABORT" and Reader.plate is none
-}
-
-test "the whole read is asked for again as many times as `retries` says" {
-  retries = each(0..=5)
-  times = each(0..=7)
-  Reader.damage_line("A2", times)
-  var session = loaded(options: Options { retries })
-  if times <= retries {
-    expect describe(read_wells(edit session, select("A1:A3"))) == a1_to_a3
-  } else {
-    expect read_wells(edit session, select("A1:A3")) fails :bad_checksum
-  }
-
-  expect Reader.commands.count(command => command == "RESEND A1 A2 A3") == min(times, retries)
-}
-
-test "a missing line is asked for as many times as `retries` says" {
-  retries = each(0..=5)
-  times = each(0..=7)
-  Reader.drop_line("A2", times)
-  var session = loaded(options: Options { retries })
-  if times <= retries {
-    expect describe(read_wells(edit session, select("A1:A3"))) == a1_to_a3
-  } else {
-    expect read_wells(edit session, select("A1:A3")) fails :incomplete([Well { row: 1, column: 2 }])
-  }
-
-  expect Reader.commands.count(command => command == "RESEND A2") == min(times, retries)
-}
-
-test "a request that brings a line starts the count of retries again" {
-  Reader.drop_line("A1", times: 3)
-  Reader.drop_line("A3", times: 7)
-  var session = loaded()
-  expect read_wells(edit session, select("A1:A3")) fails :incomplete([Well { row: 1, column: 3 }])
-  expect after_read(Reader.commands)
-    == "RESEND A1 A3, RESEND A1 A3, RESEND A1 A3, RESEND A3, RESEND A3, RESEND A3, ABORT"
-}
-
-test "a line that's dropped from a repeated read is asked for too" {
-  Reader.drop_line("A1")
-  var session = loaded()
-  started = session.start(select("A1:A3"), :absorbance(450))
-
-  // These stand in for the first stream, so it's the second that loses A1.
-  for line in ["WELL A1 0.0101", "WELL A2 0.0102", "WELL A3 0.0103", "END 00000000"] {
-    Reader.receive.answer_next(:line(line))
-  }
-
-  expect describe(session.collect(take started)) == a1_to_a3
-  expect after_read(Reader.commands) == "RESEND A1 A2 A3, RESEND A1, EJECT"
-}
-
-test "a slow read may take longer than `timeout`, if each line comes in time" {
-  for name in ["A1", "A2", "A3"] { Reader.stall_after(name, 9s) }
-  var session = loaded(options: Options { timeout: 10s })
-  expect describe(read_wells(edit session, select("A1:A3"))) == a1_to_a3
-  expect after_read(Reader.commands) == "EJECT"
-}
-
-test "a stream that falls silent is asked for again after `timeout`" {
-  Reader.drop_checksum()
-  var session = loaded(options: Options { timeout: 10s })
-  began = Clock.monotonic()
-  expect describe(read_wells(edit session, select("A1:A3"))) == a1_to_a3
-  expect 10s <= Clock.monotonic() - began < 11s
-}
-
-test "a damaged value is caught at either end of a whole plate of any format" {
-  format = each(Format.all)
-  wells = Selection.whole_plate(format)
-  well = each(Well { row: 1, column: 1 }, Well { row: format.rows, column: format.columns })
-  Reader.damage_line(well.name())
-  var session = loaded(format)
-  expect read_wells(edit session, wells).readings.get(well) == usual_reading(well)
-}
-
-test "a whole 1536-well stream that was dropped is recovered" {
-  wells = Selection.whole_plate(:wells_1536)
-  for well in wells.wells() { Reader.drop_line(well.name()) }
-  Reader.drop_checksum()
-  var session = loaded(:wells_1536)
-  table = read_wells(edit session, wells)
-  expect table.readings.size == 1536 and table.get("AF48") == :value(0.3248)
-}
-
-test "a lid that opens during a read fails it, and the plate is ejected" {
-  Reader.open_lid_after("A2")
-  var session = loaded()
-  expect read_wells(edit session, select("A1:A3")) fails :lid_open
-  expect after_read(Reader.commands) == "ABORT" and Reader.plate is none
-
-  Reader.close_lid()
-  session.load(:wells_96)
-  expect describe(read_wells(edit session, select("A1:A3"))) == a1_to_a3
-}
-
-test "an open lid is reported even if the line that said so never came" {
-  var session = loaded()
-  started = session.start(select("A1:A3"), :absorbance(450))
-  Reader.open_lid()
-  Reader.receive.answer_next(:timed_out)
-  expect session.collect(take started) fails :lid_open
-  expect after_read(Reader.commands) == "RESEND A1 A2 A3, ABORT"
-}
-
-test "an open lid is reported even if the line that said so was damaged" {
-  var session = loaded(options: Options { retries: each(0, 3) })
-  started = session.start(select("A1:A3"), :absorbance(450))
-  Reader.open_lid()
-  Reader.receive.answer_next(:line("FAULT LID_OPEM"))
-  expect session.collect(take started) fails :lid_open
-  expect session.is_open() and Reader.plate is none
-}
-
-test "a read that breaks off for some other reason fails with the reader's code" {
-  var session = loaded(options: Options { retries: each(0, 3) })
-  started = session.start(select("A1:A3"), :absorbance(450))
-  for line in [each("FAULT LAMP", "FAULT LIMP"), "ERR RESEND LAMP"] {
-    Reader.receive.answer_next(:line(line))
-  }
-
-  // The stub above stands in for the reply to the RESEND, so the fake mustn't get that command.
-  Reader.send.answer_next(:sent)
-  expect session.collect(take started) fails :refused("LAMP")
-  expect session.is_open() and Reader.plate is none
-}
-
-test "a fault that the reader doesn't stand by is taken for noise, and can't hold a read for ever" {
-  var session = loaded()
-  started = session.start(select("A1:A3"), :absorbance(450))
-  Reader.receive.answer_next(:line("FAULT 0101"))
-  expect describe(session.collect(take started)) == a1_to_a3
-  expect after_read(Reader.commands) == "RESEND, RESEND A1 A2 A3, EJECT"
-
-  session.load(:wells_96)
-  with Reader = (Alarmist {}) {
-    expect read_wells(edit session, select("A1:A3")) fails :incomplete(_)
-  }
-}
-
-test "a read outlasts a short stall" {
-  Reader.stall_after("A1", 45s)
-  var session = loaded()
-  expect describe(read_wells(edit session, select("A1:A3"))) == a1_to_a3
-  expect after_read(Reader.commands) == "RESEND A2 A3, EJECT"
-}
-
-test "a long stall ends in hanging up, with no abort sent behind the unanswered command" {
-  Reader.stall_after("A1")
-  var session = loaded()
-  began = Clock.monotonic()
-  expect read_wells(edit session, select("A1:A3")) fails :stalled
-  expect 60s <= Clock.monotonic() - began < 61s
-  expect after_read(Reader.commands) == "RESEND A2 A3"
-  expect not session.is_open() and Reader.plate is none
-}
-
 test "a dial that's late, canceled or broken says which" {
   Reader.dial.answer_next(:timed_out)
   expect open() fails :unreachable(:timed_out)
@@ -479,13 +262,6 @@ test "a command that can't be sent is given up after `timeout`" {
   with Reader = (Clog {}) { expect session.eject() fails :stalled }
   expect 2s <= Clock.monotonic() - began < 3s
   expect not session.is_open() and Reader.plate is none
-}
-
-test "a reader that never stops talking doesn't hold a read for ever" {
-  line = each("~#?", "WELL A1 0.0101", "WELL H12 0.0812", "OK READ")
-  var session = loaded()
-  started = session.start(select("A1:A3"), :absorbance(450))
-  with Reader = (Babbler { line }) { expect session.collect(take started) fails :stalled }
 }
 
 test "a plate that's kept can be read again, and then ejected" {

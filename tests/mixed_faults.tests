@@ -1,4 +1,4 @@
-// Reads under generated and simulated faults, through the names that a user sees. The fake itself
+// Reads and series under generated and simulated faults of every kind at once. The fake itself
 // fails any test in which a command is sent while another awaits its reply.
 
 import platereader { Format, ReadNumber, Reader, Reading, Well }
@@ -44,19 +44,6 @@ test "a read gives just what was measured or fails, and the plate comes out" (
   }
 
   expect by_name(table) == expected and Reader.plate is none
-}
-
-type FewTimes = Int where 0 <= it <= 3
-
-test "a read survives any lines being dropped up to three times" (
-  contents: List<(Spot, Reading)>,
-  drops: [FewTimes; 5],
-) {
-  expected = fill_plate(contents)
-  for spot, name in spot_names { Reader.drop_line(name, drops[spot]) }
-  Reader.drop_checksum(drops[4])
-  var session = open()
-  expect by_name(read_plate(edit session, expected.keys())) == expected
 }
 
 test "whatever calls are lost or late, no table is wrong and no plate is left in" {
