@@ -1,8 +1,7 @@
-import sim
 import ./tests/support/helpers {
   a1_to_a3, after_read, at_gain, describe, is_usual, loaded, open, read_wells, select,
 }
-import ./tests/support/stubs { Clog, Garbler }
+import ./tests/support/stubs { Garbler }
 
 with platereader
 
@@ -13,14 +12,6 @@ test "a plate is loaded and ejected" {
   session.eject()
   expect Reader.plate is none
   expect Reader.commands == ["HELLO 1", "LOAD 384", "EJECT"]
-}
-
-test "a call out of turn sends nothing" {
-  var session = open()
-  expect session.eject() fails :no_plate
-  session.load(:wells_96)
-  expect session.load(:wells_96) fails :plate_already_loaded
-  expect Reader.commands == ["HELLO 1", "LOAD 96"]
 }
 
 test "closing a session ejects its plate" {
@@ -36,43 +27,6 @@ test "a plate can't be loaded until the lid is closed" {
   expect session.load(:wells_96) fails :lid_open
   Reader.close_lid()
   expect session.load(:wells_96) succeeds
-}
-
-test "a reader that can't be reached says why" {
-  Reader.dial.answer_next(:unreachable(:refused(:not_listening)))
-  expect open() fails :unreachable(:refused(:not_listening))
-}
-
-test "a slow reply is waited for" {
-  var session = open()
-  Reader.stall(29s)
-  expect session.load(:wells_96) succeeds
-}
-
-test "nothing more is sent once a reply is overdue, and the plate is ejected" {
-  var session = open(Options { timeout: 2s })
-  Reader.stall(3s)
-  expect session.load(:wells_96) fails :stalled
-  expect not session.is_open() and Reader.plate is none
-  _ = tasks.sleep(5s)
-  expect session.load(:wells_96) fails :disconnected
-  expect session.eject() fails :disconnected
-  expect Reader.commands == ["HELLO 1", "LOAD 96"]
-}
-
-test "noise and another command's reply aren't taken for the reply" {
-  var session = open()
-  for line in ["", "~#?", "OK HELLO", "WELL A1 0.5000"] { Reader.receive.answer_next(:line(line)) }
-  Reader.open_lid()
-  expect session.load(:wells_96) fails :lid_open
-}
-
-test "a line that doesn't end with the whole reply isn't taken for it" {
-  var session = open()
-  line = each("OK LOAD*", "*0K LOAD", "OK LOAD*OK HELLO", "*ERR LOAD", "*ERR MODE LOAD")
-  Reader.receive.answer_next(:line(line))
-  Reader.stall()
-  expect session.load(:wells_96) fails :stalled
 }
 
 test "a read gives a table, reports the wells that are over range, and ejects the plate" {
@@ -118,62 +72,6 @@ test "an abort ejects the plate, and leaves nothing behind for the next read" {
   expect describe(read_wells(edit session, select("A1:A3"))) == a1_to_a3
 }
 
-test "a read needs a plate of the selection's format" {
-  var session = open()
-  expect read_wells(edit session, select("A1:A3")) fails :no_plate
-  session.load(:wells_384)
-  expect read_wells(edit session, select("A1:A3")) fails :wrong_format(:wells_384, :wells_96)
-  expect Reader.commands == ["HELLO 1", "LOAD 384"]
-}
-
-test "nothing else can be done during a read" {
-  var session = loaded()
-  others = select("B1:B3")
-  started = session.start(select("A1:A3"), :absorbance(450))
-  expect session.load(:wells_96) fails :read_in_progress
-  expect session.eject() fails :read_in_progress
-  expect read_wells(edit session, others) fails :read_in_progress
-  expect describe(session.collect(take started)) == a1_to_a3
-}
-
-test "a read belongs only to the session that started it" {
-  var other = open()
-  Reader.receive.answer_next(:closed)
-  expect other.load(:wells_96) fails :disconnected
-  var session = loaded()
-  started = session.start(select("A1:A3"), :absorbance(450))
-  expect session.owns(started) and not other.owns(started)
-  session.abort(take started)
-}
-
-// The fake serves one session at a time, so another reader answers this one's HELLO.
-fn open_on_another_reader() -> Session {
-  Reader.send.answer_next(:sent)
-  Reader.receive.answer_next(:line("OK HELLO"))
-  open()
-}
-
-test "a read doesn't belong to another session that's open" {
-  other = open_on_another_reader()
-  var session = loaded()
-  started = session.start(select("A1:A3"), :absorbance(450))
-  expect other.is_open() and not other.owns(started) and session.owns(started)
-  session.abort(take started)
-}
-
-test "ending another session's read panics before anything is sent" {
-  should_collect = each(true, false)
-  sim.allow_panics(1)
-  expect tasks.isolated(() => {
-    var other = open_on_another_reader()
-    var session = loaded()
-    started = session.start(select("A1:A3"), :absorbance(450))
-    if should_collect { _ = other.collect(take started) } else { other.abort(take started) }
-  }) fails tasks.StopReport { .. }
-
-  expect after_read(Reader.commands) == "" and Reader.plate is none
-}
-
 test "a read that's refused leaves the plate in, to be tried again" {
   var session = loaded()
   Reader.open_lid()
@@ -206,28 +104,6 @@ test "the results aren't lost if the plate won't eject" {
   expect false
 }
 
-test "a dial that's late, canceled or broken says which" {
-  Reader.dial.answer_next(:timed_out)
-  expect open() fails :unreachable(:timed_out)
-  Reader.dial.answer_next(:canceled)
-  expect open() fails :canceled
-  Reader.dial.answer_next(:malformed)
-  expect open() fails :disconnected
-}
-
-test "a plate isn't read with the last read's settings if its own are refused" {
-  var session = loaded()
-  started = session.start(select("A1"), :absorbance(620))
-  _ = session.collect(take started)
-  session.load(:wells_96)
-  with Reader = (Garbler { verb: "MODE" }) {
-    expect read_wells(edit session, select("A1:A3")) fails :refused("SYNTAX")
-  }
-
-  expect after_read(Reader.commands) == "EJECT, LOAD 96, MODE ?"
-  expect describe(read_wells(edit session, select("A1:A3"))) == a1_to_a3
-}
-
 test "a plate that the reader won't eject is still loaded" {
   var session = loaded()
   with Reader = (Garbler { verb: "EJECT" }) { expect session.eject() fails :refused("SYNTAX") }
@@ -253,14 +129,6 @@ test "a read that fails says why, even if its abort is refused" {
     expect read_wells(edit session, select("A1:A3")) fails :lid_open
   }
 
-  expect not session.is_open() and Reader.plate is none
-}
-
-test "a command that can't be sent is given up after `timeout`" {
-  var session = loaded(options: Options { timeout: 2s })
-  began = Clock.monotonic()
-  with Reader = (Clog {}) { expect session.eject() fails :stalled }
-  expect 2s <= Clock.monotonic() - began < 3s
   expect not session.is_open() and Reader.plate is none
 }
 

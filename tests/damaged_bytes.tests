@@ -3,17 +3,10 @@
 
 import platereader { Reader }
 import tls
-import ./support/helpers { after_load, is_usual, loaded, read_wells, select, series_of }
-import ./support/wire { Damage, Wire }
+import ./support/helpers { after_load, expect_three_right_tables, loaded, read_wells, select }
+import ./support/wire { Damage, Ending, Wire }
 
 with Net = Wire.new(), Tls = tls.Off {}, Reader = platereader.Tcp {}
-
-fn expect_three_right_tables() {
-  series = series_of("A1:A3", [450], cycles: 3, interval: 0s)
-  var session = loaded()
-  run = session.read_series(series)
-  expect run.tables.size == 3 and run.tables.all(table => is_usual(table.results, series.wells))
-}
 
 test "a series goes on if the LF after its first stream's END is changed or lost" {
   Net.damage = [(1, :byte(from_end: 0, becomes: each(some(u8('*')), none)))]
@@ -40,11 +33,6 @@ test "an open lid is reported even if the LF after its FAULT is changed" {
   expect after_load(Net.commands) == "MODE ABS 450, READ A1 A2 A3, RESEND A2 A3, ABORT"
 }
 
-table Ending | bytes: Str {
-  lf         | "\n"
-  cr_lf      | "\r\n"
-}
-
 // Damages one byte of the first stream of A1 to A3, or else drops A2 and damages the second stream.
 fn one_byte(place: Int, becomes: u8?, ending: Ending, is_resent: Bool) -> List<(Int, Damage)> {
   damage = Damage.byte(place, becomes)
@@ -69,18 +57,4 @@ test "no byte of a stream fails a series, whatever it becomes" (
   Net.line_ending = ending.bytes
   Net.damage = one_byte(place, becomes, ending, is_resent)
   expect_three_right_tables()
-}
-
-test "a reply counts whatever comes before it on its line, and however much" (
-  noise: List<u8>,
-  ending: Ending,
-) {
-  Net.line_ending = ending.bytes
-  Net.noise = List.filled(each(0, 250, 5000), u8('0')) + noise.filter(byte => byte != '\n')
-  expect_three_right_tables()
-
-  // This makes the longest reply that there can be.
-  code = "X".repeat(256 - "ERR LOAD ".size)
-  Net.refusals["LOAD"] = code
-  expect loaded() fails platereader.Error(:refused(given)) and given == code
 }

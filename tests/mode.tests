@@ -2,9 +2,10 @@
 
 import platereader { Measurement, Reader, Reading, Series, SeriesResults, Session, Value }
 import ./support/helpers {
-  after_load, at_gain, count_sent, loaded, nearest_second, read_wells, select, series_of,
+  a1_to_a3, after_load, after_read, at_gain, count_sent, describe, loaded, nearest_second,
+  read_wells, select, series_of,
 }
-import ./support/stubs { Laggard }
+import ./support/stubs { Garbler, Laggard }
 
 with platereader
 
@@ -224,4 +225,17 @@ test "whatever came before a read, it's made with the measurement that was asked
 
     expect count_sent(Reader.commands, "MODE") <= modes_before + 1
   }
+}
+
+test "a plate isn't read with the last read's settings if its own are refused" {
+  var session = loaded()
+  started = session.start(select("A1"), :absorbance(620))
+  _ = session.collect(take started)
+  session.load(:wells_96)
+  with Reader = (Garbler { verb: "MODE" }) {
+    expect read_wells(edit session, select("A1:A3")) fails :refused("SYNTAX")
+  }
+
+  expect after_read(Reader.commands) == "EJECT, LOAD 96, MODE ?"
+  expect describe(read_wells(edit session, select("A1:A3"))) == a1_to_a3
 }

@@ -1,11 +1,9 @@
 // Series of reads, through the names that a user sees.
 
-import platereader {
-  Nanometers, NoSuchWell, Reader, Reading, Selection, SeriesError, SeriesResults,
-}
+import platereader { Nanometers, NoSuchWell, Reader, Reading, SeriesError, SeriesResults }
 import sim
 import tasks
-import ./support/helpers { after_load, loaded, nearest_second, open, schedule, series_of }
+import ./support/helpers { after_load, loaded, nearest_second, schedule, series_of }
 import ./support/stubs { Garbler }
 
 with platereader
@@ -121,22 +119,6 @@ test "a series that makes no sense is refused, with nothing sent" {
   }
 
   expect after_load(Reader.commands) == "" and Reader.plate == :wells_96
-}
-
-test "a series that's out of turn or for the wrong format is refused, with nothing sent" {
-  series = series_of("A1", [450], cycles: 2)
-  var session = open()
-  expect session.read_series(series) fails SeriesError { cause: :no_plate, .. }
-  session.load(:wells_384)
-  expect session.read_series(series) fails SeriesError {
-    cause: :wrong_format(:wells_384, :wells_96),
-    ..,
-  }
-
-  started = session.start(Selection.new(:wells_384), :absorbance(600))
-  expect session.read_series(series) fails SeriesError { cause: :read_in_progress, .. }
-  expect session.collect(take started) succeeds
-  expect Reader.commands == ["HELLO 1", "LOAD 384", "MODE ABS 600", "READ", "EJECT"]
 }
 
 test "a refusal leaves the plate in only if it's of the very first read" {

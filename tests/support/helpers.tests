@@ -98,3 +98,11 @@ pub fn schedule(results: SeriesResults) -> List<(Int, Int, Int)> {
     (table.cycle, Int(wavelength), nearest_second(table.elapsed))
   })
 }
+
+// Runs a short series on a new session, for a test that has set up some trouble for it.
+pub fn expect_three_right_tables() {
+  series = series_of("A1:A3", [450], cycles: 3, interval: 0s)
+  var session = loaded()
+  run = session.read_series(series)
+  expect run.tables.size == 3 and run.tables.all(table => is_usual(table.results, series.wells))
+}

@@ -45,6 +45,11 @@ pub type Damage =
   // These bits of the checksum are flipped.
   | checksum(flipped: u32)
 
+pub table Ending | bytes: Str {
+  lf             | "\n"
+  cr_lf          | "\r\n"
+}
+
 pub fn Wire.new() -> Wire { Wire {} }
 
 // The ways in which a reader can fail to carry out a command.
