@@ -2,6 +2,7 @@
 
 import platereader { fake_instrument }
 import system { FakeEnv, FakeLog }
+import /tests/support/helpers { after_load }
 import /tests/support/wire { Mishap, Wire }
 
 with platereader
@@ -31,11 +32,23 @@ test "the plate comes out of a reader that stalls" {
 with Net = Wire.new(), Env = FakeEnv { trusts_arguments: true }, Log = FakeLog.new()
 
 fn run_demo(wells: Str) -> u8 {
-  Env.arguments = ["--reader", "127.0.0.1:5025", wells]
+  Env.arguments = "--reader 127.0.0.1:5025 {wells}".words().map(word => "{word}")
   main()
 }
 
 fn printed() -> List<Text> { Console.print.calls.map(call => call.args.t) }
+
+test "a well that's off the plate is reported before the demo connects" {
+  expect run_demo("A1 I1") == 1
+  expect printed() == [] and Log.lines == [`error: a 96-well plate has no well "I1"`]
+  expect Net.connect never called
+}
+
+test "a well that's given twice is read once, and the wells are printed in plate order" {
+  expect run_demo("A2:A1 A01") == 0
+  expect printed() == ["A1\t0.0101", "A2\t0.0102"]
+  expect after_load(Net.commands) == "MODE ABS 450, READ A1 A2, EJECT"
+}
 
 const not_ejected: Text = "error: the read finished, but the plate may still be in the reader"
 

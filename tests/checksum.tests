@@ -1,9 +1,9 @@
-// Trying a whole read again when it doesn't match its checksum. For what happens if no one try
-// matches, see voting.tests.
+// Checking a read against its checksum, and trying it again if that doesn't match. For what happens
+// if no one try matches, see voting.tests.
 
 import platereader { Format, Options, Reader, Selection, Well }
 import ./support/helpers {
-  a1_to_a3, after_read, describe, loaded, read_wells, select, usual_reading,
+  a1_to_a3, after_load, after_read, describe, loaded, read_wells, select, usual_reading,
 }
 
 with platereader
@@ -43,4 +43,12 @@ test "a damaged value is caught at either end of a whole plate of any format" {
   Reader.damage_line(well.name())
   var session = loaded(format)
   expect read_wells(edit session, wells).readings.get(well) == usual_reading(well)
+}
+
+test "a checksum may be written in capitals" {
+  var session = loaded()
+  started = session.start(select("A1"), :absorbance(450))
+  for line in ["WELL A1 0.5000", "END 3500C2C2"] { Reader.receive.answer_next(:line(line)) }
+  expect describe(session.collect(take started)) == "A1=0.5000"
+  expect after_load(Reader.commands) == "MODE ABS 450, READ A1, EJECT"
 }

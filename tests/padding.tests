@@ -37,6 +37,30 @@ test "a padded line that's always damaged fails the read" {
   expect after_load(Net.commands) == "MODE ABS 450, READ A1, RESEND A1, RESEND A1, RESEND A1, ABORT"
 }
 
+test "a line that has lost some of its padding doesn't match the checksum" {
+  Net.written["A1"] = "WELL A01 0012.5000"
+  Net.damage = [(1, :text("A01", "A1")), (2, :text("0012.5000", "012.5000"))]
+  var session = loaded()
+  expect read_wells(edit session, select("A1")).get("A1") == :value(12.5)
+  expect after_load(Net.commands) == "MODE ABS 450, READ A1, RESEND A1, RESEND A1, EJECT"
+}
+
+test "a line may be padded to 256 bytes" {
+  line = "WELL A1 {"0".repeat(242)}0.5000"
+  Net.written["A1"] = line
+  var session = loaded()
+  expect line.size == 256 and read_wells(edit session, select("A1")).get("A1") == :value(0.5)
+  expect after_load(Net.commands) == "MODE ABS 450, READ A1, EJECT"
+}
+
+test "a line that's padded until it's too long counts as dropped" {
+  Net.written["A1"] = "WELL A1 {"0".repeat(300)}0.5000"
+  var session = loaded()
+  expect read_wells(edit session, select("A1")) fails error
+    and "{error}" == "no line came for 1 well, starting with A1"
+  expect after_load(Net.commands) == "MODE ABS 450, READ A1, RESEND A1, RESEND A1, RESEND A1, ABORT"
+}
+
 // The longest value leaves room for this many in a line.
 type Zeros = Int where 0 <= it <= 225
 

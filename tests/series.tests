@@ -121,6 +121,19 @@ test "a series that makes no sense is refused, with nothing sent" {
   expect after_load(Reader.commands) == "" and Reader.plate == :wells_96
 }
 
+test "a series with several mistakes is refused for the first, and its interval is checked last" {
+  (cycles, wavelengths, message): (Int, List<Nanometers>, Str) = each(
+    (0, [], "a series needs at least one cycle"),
+    (1, [], "a series needs at least one measurement"),
+    (1, [450, 450], "a series can't list a measurement twice"),
+  )
+
+  var session = loaded()
+  expect session.read_series(series_of("A1", wavelengths, cycles, interval: -1s)) fails error
+    and "{error.cause}" == message
+  expect after_load(Reader.commands) == ""
+}
+
 test "a refusal leaves the plate in only if it's of the very first read" {
   Reader.refuse_measurement(:absorbance(900), "RANGE")
   var session = loaded()

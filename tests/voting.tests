@@ -2,7 +2,9 @@
 
 import platereader { Options, Reader, Selection }
 import tls
-import ./support/helpers { count_sent, is_usual, loaded, read_wells, select }
+import ./support/helpers {
+  a1_to_a3, after_load, count_sent, describe, is_usual, loaded, read_wells, select,
+}
 import ./support/wire { Damage, Wire }
 
 with Net = Wire.new(), Tls = tls.Off {}, Reader = platereader.Tcp {}
@@ -95,4 +97,33 @@ test "a later three tries can outvote a well that was wrong in two of the first 
   var session = loaded()
   expect is_usual(read_wells(edit session, select("A1:A3")), select("A1:A3"))
     and count_sent(Net.commands, "RESEND") == 3
+}
+
+test "a line whose name is damaged into another well's counts as that other well coming wrong" {
+  Net.damage = [(1, :text("WELL A1 0.0101", "WELL A2 0.0101"))]
+  var session = loaded()
+  expect describe(read_wells(edit session, select("A1:A3"))) == a1_to_a3
+  expect after_load(Net.commands)
+    == "MODE ABS 450, READ A1 A2 A3, RESEND A1, RESEND A1 A2 A3, EJECT"
+}
+
+test "two tries are too few to vote" {
+  Net.damage = [wrong_digit(1, "A1"), wrong_digit(2, "A2")]
+  var session = loaded(options: Options { retries: 1 })
+  expect read_wells(edit session, select("A1:A3")) fails :bad_checksum
+  expect session.is_open()
+  expect after_load(Net.commands) == "MODE ABS 450, READ A1 A2 A3, RESEND A1 A2 A3, ABORT"
+}
+
+test "a stream that fills a try's gaps is part of that try, and gets no vote of its own" {
+  Net.damage = [
+    wrong_digit(1, "A1"),
+    wrong_digit(2, "A2"),
+    (2, :text("WELL A3 0.0103\n", "")),
+    wrong_digit(4, "A3"),
+  ]
+  var session = loaded()
+  expect describe(read_wells(edit session, select("A1:A3"))) == a1_to_a3
+  expect after_load(Net.commands)
+    == "MODE ABS 450, READ A1 A2 A3, RESEND A1 A2 A3, RESEND A3, RESEND A1 A2 A3, EJECT"
 }
