@@ -1,18 +1,9 @@
 #!/bin/sh
 # Reads a whole 1536-well plate over real TCP, from a reader that shares no code with the package.
-set -e
-work=$(mktemp -d)
-trap 'kill "$reader" 2>/dev/null || true; rm -rf "$work"' EXIT
+. test/helpers.sh
 stet build demo/main.stet -o "$work/demo"
 
-python3 demo/stand_in.py 0 > "$work/commands" &
-reader=$!
-until [ -s "$work/commands" ]; do
-  kill -0 "$reader"
-  sleep 0.1
-done
-
-address=$(sed -n 's/^listening on //p' "$work/commands")
+start_reader
 "$work/demo" --reader "$address" --format wells-1536 AF48:A1 > "$work/table"
 wait "$reader"
 

@@ -1,22 +1,8 @@
 #!/bin/sh
 # Runs two series on a whole 1536-well plate over real TCP, by the real clock. Then it stops a
 # series with each of SIGINT and SIGTERM.
-set -e
-work=$(mktemp -d)
-trap 'kill "$reader" 2>/dev/null || true; rm -rf "$work"' EXIT
+. test/helpers.sh
 stet build demo/kinetic.stet -o "$work/kinetic"
-
-start_reader() {
-  : > "$work/commands"
-  python3 demo/stand_in.py 0 > "$work/commands" &
-  reader=$!
-  until [ -s "$work/commands" ]; do
-    kill -0 "$reader"
-    sleep 0.1
-  done
-
-  address=$(sed -n 's/^listening on //p' "$work/commands")
-}
 
 # Runs 10 cycles at these wavelengths on a new reader, and checks the tables.
 run_series() {
@@ -63,13 +49,7 @@ grep -v -e '^listening ' -e '^READ ' -e '^RESEND ' "$work/commands" | diff "$wor
 
 for signal in INT TERM; do
   start_reader
-  if python3 test/interrupt.py "$signal" "$work/commands" 2 \
-    "$work/kinetic" --reader "$address" --cycles 30 --interval 2s 450 \
-    > "$work/tables" 2> "$work/error"; then exit 1; fi
-  wait "$reader"
-
+  interrupt_series "$signal" "$work/kinetic" --reader "$address" --cycles 30 --interval 2s 450
   { yes 0 | head -n 96; yes 1 | head -n 96; } > "$work/expected"
-  cut -f 1 "$work/tables" | diff -q "$work/expected" -
-  grep -q 'the series failed with 2 tables finished: the task was canceled' "$work/error"
-  [ "$(tail -n 1 "$work/commands")" = EJECT ]
+  cut -f 1 "$work/printed" | diff -q "$work/expected" -
 done

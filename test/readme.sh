@@ -4,10 +4,7 @@
 # fake fails a test that sends a command too early, and that the script is refused if a failure
 # could leave its read unfinished. Last, it builds README.md's kinetic run, which needs the clock as
 # well, stops it by signals, and tests it.
-set -e
-package=$PWD
-work=$(mktemp -d)
-trap 'kill "$reader" 2>/dev/null || true; rm -rf "$work"' EXIT
+. test/helpers.sh
 cd "$work"
 port=$(python3 -c 'import socket; print(socket.create_server(("127.0.0.1", 0)).getsockname()[1])')
 
@@ -15,16 +12,6 @@ port=$(python3 -c 'import socket; print(socket.create_server(("127.0.0.1", 0)).g
 sample() {
   awk -v wanted="$1" '/^```/ { fences++; next } fences == 2 * wanted - 1' "$package/README.md" |
     sed "s/5025/$port/"
-}
-
-start_reader() {
-  : > commands
-  python3 "$package/demo/stand_in.py" "$port" "$@" > commands &
-  reader=$!
-  until [ -s commands ]; do
-    kill -0 "$reader"
-    sleep 0.1
-  done
 }
 
 mkdir src
@@ -74,14 +61,8 @@ stet build -o script
 
 for signal in INT TERM; do
   start_reader
-  if python3 "$package/test/interrupt.py" "$signal" commands 2 ./script > printed 2> error; then
-    exit 1
-  fi
-  wait "$reader"
-
+  interrupt_series "$signal" ./script
   [ "$(cut -d ' ' -f 2 printed)" = 0.0101 ]
-  grep -q 'the series failed with 2 tables finished: the task was canceled' error
-  [ "$(tail -n 1 commands)" = EJECT ]
 done
 
 sample 4 > src/main.tests
