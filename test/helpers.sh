@@ -33,3 +33,24 @@ interrupt_series() {
   grep -q 'the series failed with 2 tables finished: the task was canceled' "$work/error"
   [ "$(tail -n 1 "$work/commands")" = EJECT ]
 }
+
+# Prints one of README.md's samples in a language, counting from 1, with $port in it.
+sample() {
+  awk -v opening="\`\`\`$1" -v wanted="$2" '
+    /^```/ { is_wanted = $0 == opening && ++count == wanted; next }
+    is_wanted
+  ' "$package/README.md" | sed "s/5025/$port/"
+}
+
+# Goes to a new project that holds README.md's first script, with just the grants that README.md
+# names. The script has its reader's address built in, so this chooses $port.
+new_project() {
+  port=$(python3 -c 'import socket; print(socket.create_server(("127.0.0.1", 0)).getsockname()[1])')
+  cd "$work"
+  mkdir src
+  sample stet 1 > src/main.stet
+  cp "$package/package.stet" .
+  printf '\nlimits src/main.stet\n  may connect to 127.0.0.1:%s\n' "$port" >> package.stet
+  stet add "$package" lab/platereader || [ $? = 3 ]  # That means that it still needs its grants.
+  echo '  may use network, tasks' >> package.stet
+}
