@@ -23,18 +23,27 @@ test "Tcp sends a line with its ending, and hangs up" {
   expect Net.open == 0
 }
 
-test "Tcp joins pieces into lines, and skips one that's too long or unfinished" {
-  Net.later_replies = [
-    "OK RE",
-    "AD\r\nWELL A1 0.",
-    "5000\n{"x".repeat(5000)}\nEND 0a1b2c3d\nWELL A2 1.2",
-  ].map(piece => copy piece.bytes)
+// Returns the lines that Tcp passes on, when these pieces arrive one after another.
+fn lines_from(pieces: [Text]) -> List<Text> {
+  Net.later_replies = pieces.map(piece => copy piece.bytes)
   var lines = List<Text>()
   with Reader = (Tcp {}) {
     var link = connect()
     while Reader.receive(edit link) is :line(line) { lines.push(line) }
     expect Reader.receive(edit link) is :closed
   }
+
+  lines
+}
+
+// Cuts a text into two pieces, so many bytes from its end.
+fn in_two(text: Str, from_end: Int) -> List<Text> {
+  [text.first_bytes(text.size - from_end), text.last_bytes(from_end)]
+}
+
+test "Tcp joins pieces into lines, and skips one that's too long or unfinished" {
+  lines =
+    lines_from(["OK RE", "AD\r\nWELL A1 0.", "5000\n{"x".repeat(5000)}\nEND 0a1b2c3d\nWELL A2 1.2"])
 
   expect lines == ["OK READ", "WELL A1 0.5000", "END 0a1b2c3d"]
 }
@@ -46,6 +55,24 @@ test "Tcp passes on a line of 256 bytes, with either ending" {
   with Reader = (Tcp {}) {
     var link = connect()
     expect Reader.receive(edit link) is :line(line) and line == longest
+  }
+}
+
+test "Tcp skips a line that has more than 257 bytes before its LF, wherever it's cut" {
+  line = "x".repeat(each(255, 256, 257, 258, 259, 5000))
+  carriage_return = each("", "\r")
+  expect lines_from(in_two("{line}{carriage_return}\n", each(1..=4)))
+    == if line.size + carriage_return.size <= 257 { [line] } else { [] }
+}
+
+test "Tcp finds a reply in the last 258 bytes of a line that's too long, wherever it's cut" {
+  reply = "ERR MODE ".pad_end(each(256..=259), 'X')
+  carriage_return = each("", "\r")
+  lines = lines_from(in_two("{"x".repeat(5000)}{reply}{carriage_return}\n", each(1..=4)))
+  if reply.size + carriage_return.size <= 258 {
+    expect lines is [line] and line.ends_with(reply)
+  } else {
+    expect lines == []
   }
 }
 
