@@ -67,6 +67,16 @@ internal fn Well.spelling(self, is_padded: Bool) -> Text {
   name
 }
 
+// Returns whether a well's name has its column padded, as B07 does. A name ends with one or two
+// digits, and a row has none, so only padding can put a 0 in the place before last.
+internal fn has_padded_column(name: Str) -> Bool {
+  claim every well: Well {
+    if spells(name.bytes, well) { result == (name.bytes != printed_name(well)) }
+  }
+
+  name.bytes is [.., '0', _]
+}
+
 pub Well is Shown {
   fn text(self) -> Text { @name() }
 }

@@ -113,7 +113,7 @@ pub fn parse_line(line: Str) -> Line? {
       well = Format.wells_1536.well(name) catch _ { return none }
       :well(well, Written {
         reading: try parse_reading(word),
-        is_column_padded: name.bytes is [.., '0', _],
+        is_column_padded: plate.has_padded_column(name),
         zeros: padding_zeros(word),
       })
     }

@@ -7,7 +7,10 @@ pub data Tcp {}
 pub unique type Socket { connection: net.Conn, unread: List<u8> }
 
 const read_bytes = 4096
-const max_bytes_with_ending = protocol.max_line_bytes + "\r\n".size
+
+// A line may have 257 bytes before its LF, to leave room for a CR. So one with no CR gets through
+// even if it's a byte longer than PROTOCOL.md allows.
+const max_bytes_before_lf = protocol.max_line_bytes + "\r".size
 
 pub Tcp is Reader {
   fn dial(self, instrument: grants.Peer) -> Reader.dial uses network {
@@ -48,22 +51,36 @@ pub Tcp is Reader {
   }
 }
 
-// Returns the next line that has all arrived. One that's too long has been damaged, so it's skipped
-// as if it had been dropped, unless it ends with a reply.
+// Returns the next usable line that has all arrived.
 fn Socket.next_line(edit self) -> Text? {
   while @unread.find('\n') is some(end) {
-    bytes = @unread[..end].last_items(max_bytes_with_ending)
-    line = (bytes.strip_suffix("\r") else bytes).utf8_lossy()
+    line = usable_line(@unread[..end])
     @unread.remove_range(0, end + 1)
-    if end < max_bytes_with_ending or protocol.parse_line(line) is :accepted(_) | :refused(_, _) {
-      return line
-    }
+    if line is not none { return line }
   }
 
-  // Only a line's end matters, and this much of it still shows that it was too long.
-  if @unread.size > max_bytes_with_ending {
-    @unread.remove_range(0, @unread.size - max_bytes_with_ending)
-  }
-
+  // The rest is one unfinished line, which mustn't fill the memory.
+  surplus = @unread.size - tail_of(@unread).size
+  if surplus > 0 { @unread.remove_range(0, surplus) }
   none
 }
+
+// Returns the line that's in the bytes before an LF. One that's too long has been damaged, so it's
+// skipped as if it had been dropped, unless it ends with a reply.
+fn usable_line(bytes: [u8]) -> Text? {
+  if not is_too_long(bytes) { return decode(bytes) }
+  tail = decode(tail_of(bytes))
+  if protocol.parse_line(tail) is :accepted(_) | :refused(_, _) { tail } else { none }
+}
+
+fn is_too_long(bytes: [u8]) -> Bool { bytes.size > max_bytes_before_lf }
+
+// Returns all that matters of a line, which is enough to hold any reply that it ends with, and one
+// byte more to show that it's too long.
+fn tail_of(bytes: [u8]) -> [u8] {
+  claim is_too_long(result) == is_too_long(bytes)
+
+  bytes.last_items(max_bytes_before_lf + 1)
+}
+
+fn decode(bytes: [u8]) -> Text { (bytes.strip_suffix("\r") else bytes).utf8_lossy() }
