@@ -17,9 +17,10 @@ import ./channel { Channel }
 import ./errors
 import ./plate
 import ./protocol
-import ./results { Received }
+import ./results
 import ./selection
 import ./series
+import ./tries { Received, majority }
 
 pub type Format = plate.Format
 pub type Row = plate.Row

@@ -137,12 +137,14 @@ fn padding_zeros(word: Str) -> Size {
 // Returns the checksum of these wells' lines, or none if one is missing. The lines are written out
 // again from what was parsed, so the checksum vouches for the values that a script gets, and not
 // just for the bytes that arrived.
-pub fn checksum(wells: [Well], lines: Map<Well, Written>) -> u32? {
-  claim (result is not none) == wells.all(well => lines.has(well))
-  claim if result is some(sum) { sum == checksum_of(wells, lines) }
+pub fn checksum(wells: [Well], readings: Map<Well, Written>) -> u32? {
+  claim (result is not none) == wells.all(well => readings.has(well))
+  claim if result is some(sum) { sum == checksum_of(wells, readings) }
 
   var sum: u32 = 0
-  for well in wells { sum = crc.crc32(sum, well_line(well, try lines.get(well))) }
+  for well in wells {
+    sum = crc.crc32(sum, well_line(well, try readings.get(well)))
+  }
 
   sum
 }
@@ -157,9 +159,9 @@ fn well_line(well: Well, written: Written) -> Text {
 }
 
 // The checksum as PROTOCOL.md defines it: the CRC-32 of every well's line, in order.
-pub spec fn checksum_of(wells: [Well], lines: Map<Well, Written>) -> u32 {
+pub spec fn checksum_of(wells: [Well], readings: Map<Well, Written>) -> u32 {
   crc.crc32_of(0, wells.flat_map(well => {
-    if lines.get(well) is some(written) { line_of(well, written) } else { [] }
+    if readings.get(well) is some(written) { line_of(well, written) } else { [] }
   }))
 }
 

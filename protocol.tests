@@ -65,12 +65,12 @@ test "a damaged line isn't parsed" {
 
 // The expected checksum was worked out with zlib.
 test "the checksum matches the example in PROTOCOL.md" {
-  lines = Map<Well, Written>.of_pairs([
+  readings = Map<Well, Written>.of_pairs([
     (a1, Written { reading: :value(0.0412) }),
     (a2, Written { reading: :value(1.25) }),
     (af48, Written { reading: :over_range }),
   ])
-  expect checksum([a1, a2, af48], lines) == 0xd111f35e
+  expect checksum([a1, a2, af48], readings) == 0xd111f35e
 }
 
 test "any well's line parses back to its well, its reading and its padding" (

@@ -271,14 +271,14 @@ fn Session.gather(edit self, wells: Selection) -> Results {
   claim if fails :refused(code) { was_refused_with(code) }
 
   // It gives up on the checksum after the first try and all of the retries, and no sooner.
-  spec tries = old @retries + 1
-  claim Session.fill_gaps.calls.size <= tries
-  claim if fails :bad_checksum { Session.fill_gaps.calls.size == tries }
+  spec try_count = old @retries + 1
+  claim Session.fill_gaps.calls.size <= try_count
+  claim if fails :bad_checksum { Session.fill_gaps.calls.size == try_count }
 
   // By then it has checked each try, and a vote after each but the first two.
-  spec votes = max(tries - 2, 0)
+  spec votes = max(try_count - 2, 0)
   claim if fails :bad_checksum {
-    results.majority.calls.size == votes and Received.results.calls.size == tries + votes
+    majority.calls.size == votes and Received.results.calls.size == try_count + votes
   }
 
   // A try that gives a table is the last.
@@ -296,16 +296,16 @@ fn Session.gather(edit self, wells: Selection) -> Results {
     @fill_gaps(edit received)
     prove has_only_what_arrived(received)
     if received.results() is some(table) {
-      prove came_in(table, received.lines)
+      prove came_in(table, received.written)
       return table
     }
 
     // A large read may never have a try with no damage, but it's seldom the same line twice.
     if earlier is [first, second] {
-      voted = results.majority(first, second, received)
+      voted = majority(first, second, received)
       prove has_only_what_arrived(voted)
       if voted.results() is some(table) {
-        prove came_in(table, voted.lines)
+        prove came_in(table, voted.written)
         return table
       }
 
@@ -325,20 +325,20 @@ fn Session.fill_gaps(edit self, edit received: Received) {
   claim never fails :bad_checksum | :not_ejected(_) | :not_kept(_)
   claim if fails :stalled | :disconnected { not @is_open() }
   claim if fails :refused(code) { was_refused_with(code) }
-  claim if succeeds { received.lines_missing() == 0 }
+  claim if succeeds { received.missing_count() == 0 }
   claim if fails :incomplete(missing) {
-    received.lines_missing() > 0 and missing == received.missing_wells()
+    received.missing_count() > 0 and missing == received.missing_wells()
   }
 
   var retries_left = @retries
-  while received.lines_missing() > 0 {
+  while received.missing_count() > 0 {
     invariant only_adds_what_arrived(old received, received)
 
     if retries_left == 0 { fail Error.incomplete(received.missing_wells()) }
-    missing = received.lines_missing()
+    missing = received.missing_count()
     @channel.ask(:resend(received.missing_wells()))
     @receive_stream(edit received)
-    retries_left = if received.lines_missing() < missing { @retries } else { retries_left - 1 }
+    retries_left = if received.missing_count() < missing { @retries } else { retries_left - 1 }
   }
 }
 
@@ -350,7 +350,7 @@ fn Session.receive_stream(edit self, edit received: Received) {
   claim if fails :stalled | :disconnected { not @is_open() }
   claim if fails :refused(code) { was_refused_with(code) }
 
-  while received.lines_missing() > 0 {
+  while received.missing_count() > 0 {
     invariant only_adds_what_arrived(old received, received)
 
     line = @channel.listen(line => received.needs(line) or line is :end(_) | :fault(_)) else return
@@ -412,13 +412,13 @@ spec fn came_in(table: Results, lines: Map<Well, protocol.Written>) -> Bool {
 }
 
 spec fn has_only_what_arrived(received: Received) -> Bool {
-  (every well, written in received.lines { has_arrived(:well(well, written)) })
+  (every well, written in received.written { has_arrived(:well(well, written)) })
     and if received.checksum is some(checksum) { has_arrived(:end(checksum)) }
 }
 
 spec fn only_adds_what_arrived(before: Received, after: Received) -> Bool {
-  (every well, written in after.lines {
-    before.lines.get(well) == written or has_arrived(:well(well, written))
+  (every well, written in after.written {
+    before.written.get(well) == written or has_arrived(:well(well, written))
   })
     and if after.checksum is some(checksum) {
       before.checksum == checksum or has_arrived(:end(checksum))

@@ -1,3 +1,5 @@
+import ./plate { NoSuchWell }
+
 // The lines of the example in PROTOCOL.md.
 const a1: Str = "WELL A1 0.0412"
 const a2: Str = "WELL A2 1.2500"
@@ -28,7 +30,7 @@ test "lines in any order make a table in plate order" {
 
 test "a repeated line, or one for a well that wasn't requested, is left out" {
   received = receive([a1, a1, "WELL B1 9.0000", a2, af48, end, end])
-  expect received.lines_missing() == 0
+  expect received.missing_count() == 0
   expect received.results()?.readings.size == 3
 }
 
@@ -36,9 +38,9 @@ test "there's no table while a line is missing" {
   no_a2 = receive([a1, af48, end])
   no_end = receive([a1, a2, af48])
   expect no_a2.results() is none
-    and no_a2.lines_missing() == 1
+    and no_a2.missing_count() == 1
     and names(no_a2.missing_wells()) == "A2"
-  expect no_end.results() is none and no_end.lines_missing() == 1 and no_end.missing_wells() == []
+  expect no_end.results() is none and no_end.missing_count() == 1 and no_end.missing_wells() == []
 }
 
 test "there's no table if a value was changed, or two were swapped" {
