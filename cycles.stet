@@ -16,7 +16,7 @@ pub fn Session.read_series(edit self, series: Series, keep_plate: Bool = false) 
 
   // Each read is of the chosen wells, with the measurement that its table will name.
   claim before Session.start(_, wells, measurement) {
-    is_read_of(series, Session.gather.calls.size, wells, measurement)
+    is_read_of(series, gather.calls.size, wells, measurement)
   }
 
   // A series with one measurement sends MODE as its very first command, or not at all.
@@ -26,7 +26,7 @@ pub fn Session.read_series(edit self, series: Series, keep_plate: Bool = false) 
 
   // No read is requested before its cycle is due.
   claim before Session.start(_, _, _) {
-    any Clock.monotonic returned began { is_due(series, Session.gather.calls.size, began) }
+    any Clock.monotonic returned began { is_due(series, gather.calls.size, began) }
   }
 
   // A series that can't begin sends nothing. Any other tries to read, unless it's canceled first.
@@ -40,12 +40,12 @@ pub fn Session.read_series(edit self, series: Series, keep_plate: Bool = false) 
   claim if succeeds and keep_plate {
     @is_ready(:loaded(series.wells.format))
   } else {
-    Session.gather never called or @has_let_plate_go()
+    gather never called or @has_let_plate_go()
   }
 
   // If the reader refuses the very first read, the plate stays in.
   claim if fails SeriesError { cause: :lid_open | :refused(_), .. } {
-    Session.gather called or @is_ready(:loaded(series.wells.format))
+    gather called or @is_ready(:loaded(series.wells.format))
   }
 
   var finished = SeriesResults { format: series.wells.format, tables: [] }
@@ -67,22 +67,20 @@ fn Session.run_cycles(edit self, series: Series, keep_plate: Bool, edit tables: 
   claim (old self).can_begin(series) or (fails and Channel.ask never called and tables.is_empty())
   claim if (old self).can_begin(series) { Channel.ask called or fails :canceled }
   claim if fails :lid_open | :refused(_) {
-    Session.gather called or @is_ready(:loaded(series.wells.format))
+    gather called or @is_ready(:loaded(series.wells.format))
   }
 
   claim if succeeds {
     tables.size == series.cycles * series.measurements.size
       and if keep_plate { @is_ready(:loaded(series.wells.format)) } else { @has_let_plate_go() }
   } else {
-    Session.gather never called
-      or @has_let_plate_go()
-      or (not tables.is_empty() and @tray is :loaded(_))
+    gather never called or @has_let_plate_go() or (not tables.is_empty() and @tray is :loaded(_))
   }
 
   series.check()
   began = Clock.monotonic()
   while series.has_read(tables.size) {
-    invariant is_record_of(tables, series) and Session.gather.calls.size == tables.size
+    invariant is_record_of(tables, series) and gather.calls.size == tables.size
     invariant any Clock.monotonic returned first { first == began }
     invariant tables.size <= series.cycles * series.measurements.size
     invariant if series.measurements is [only] { tables.is_empty() or @would_repeat(only) }
@@ -162,7 +160,7 @@ spec fn is_record_of(tables: [SeriesTable], series: Series) -> Bool {
 
 spec fn results_of(tables: [SeriesTable]) -> [Results] { tables.map(table => table.results) }
 
-spec fn gathered_tables() -> [Results] { Session.gather.calls.filter_map(call => call.result) }
+spec fn gathered_tables() -> [Results] { gather.calls.filter_map(call => call.result) }
 
 spec fn is_table_of(series: Series, number: Int, table: SeriesTable) -> Bool {
   is_read_of(series, number, series.wells, table.measurement)

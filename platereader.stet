@@ -15,12 +15,13 @@ import net
 import tasks
 import ./channel { Channel }
 import ./errors
+import ./gathering { gather, is_sound, was_refused_with }
 import ./plate
 import ./protocol
 import ./results
 import ./selection
 import ./series
-import ./tries { Received, majority }
+import ./tries { Received }
 
 pub type Format = plate.Format
 pub type Row = plate.Row

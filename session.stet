@@ -183,8 +183,8 @@ pub fn Session.collect(edit self, take started: Read, keep_plate: Bool = false) 
   claim if Received.results returned some(_) { succeeds or fails :not_ejected(_) | :not_kept(_) }
 
   // The table that it gives, in a result or a failure, is the one that was gathered.
-  claim Session.gather.calls.size == 1
-  claim if last Session.gather returned gathered {
+  claim gather.calls.size == 1
+  claim if last gather returned gathered {
     if fails :not_ejected(table) | :not_kept(table) {
       identical(table, gathered)
     } else {
@@ -214,7 +214,7 @@ pub fn Session.collect(edit self, take started: Read, keep_plate: Bool = false) 
   claim if fails :stalled | :disconnected | :not_ejected(_) | :not_kept(_) { not @is_open() }
 
   Read { wells, .. } = take started
-  table = @gather(wells) catch e {
+  table = gather(edit @channel, wells, @retries) catch e {
     // If the abort fails too, that closes the session. It's `e` that says what went wrong.
     @end_with(:abort) catch _ {}
     fail e
@@ -259,115 +259,6 @@ fn Session.idle_plate(self) -> Format? {
   }
 }
 
-fn Session.gather(edit self, wells: Selection) -> Results {
-  claim if succeeds { is_sound(result, wells) }
-  claim if succeeds {
-    every well: Well { result.readings.has(well) == wells.has(well) }
-  }
-
-  claim never fails :not_ejected(_) | :not_kept(_)
-  claim if fails :stalled | :disconnected { not @is_open() }
-  claim before Channel.ask(_, command) { command is :resend(_) }
-  claim if fails :refused(code) { was_refused_with(code) }
-
-  // It gives up on the checksum after the first try and all of the retries, and no sooner.
-  spec try_count = old @retries + 1
-  claim Session.fill_gaps.calls.size <= try_count
-  claim if fails :bad_checksum { Session.fill_gaps.calls.size == try_count }
-
-  // By then it has checked each try, and a vote after each but the first two.
-  spec votes = max(try_count - 2, 0)
-  claim if fails :bad_checksum {
-    majority.calls.size == votes and Received.results.calls.size == try_count + votes
-  }
-
-  // A try that gives a table is the last.
-  claim if Received.results returned some(_) { succeeds }
-
-  var earlier = List<Received>()
-  for attempt in 0..=@retries {
-    invariant earlier.size == min(attempt, 2)
-    invariant every received in earlier { has_only_what_arrived(received) }
-
-    // A checksum can't say which line was damaged, so they're all asked for again.
-    if attempt > 0 { @channel.ask(:resend(wells.wells())) }
-    var received = Received.new(wells)
-    @receive_stream(edit received)
-    @fill_gaps(edit received)
-    prove has_only_what_arrived(received)
-    if received.results() is some(table) {
-      prove came_in(table, received.written)
-      return table
-    }
-
-    // A large read may never have a try with no damage, but it's seldom the same line twice.
-    if earlier is [first, second] {
-      voted = majority(first, second, received)
-      prove has_only_what_arrived(voted)
-      if voted.results() is some(table) {
-        prove came_in(table, voted.written)
-        return table
-      }
-
-      _ = earlier.remove(0)
-    }
-
-    earlier.push(received)
-  }
-
-  fail Error.bad_checksum
-}
-
-// Asks again for the lines that were dropped, for as long as that brings any of them.
-fn Session.fill_gaps(edit self, edit received: Received) {
-  claim identical(received.requested, old received.requested)
-  claim only_adds_what_arrived(old received, received)
-  claim never fails :bad_checksum | :not_ejected(_) | :not_kept(_)
-  claim if fails :stalled | :disconnected { not @is_open() }
-  claim if fails :refused(code) { was_refused_with(code) }
-  claim if succeeds { received.missing_count() == 0 }
-  claim if fails :incomplete(missing) {
-    received.missing_count() > 0 and missing == received.missing_wells()
-  }
-
-  var retries_left = @retries
-  while received.missing_count() > 0 {
-    invariant only_adds_what_arrived(old received, received)
-
-    if retries_left == 0 { fail Error.incomplete(received.missing_wells()) }
-    missing = received.missing_count()
-    @channel.ask(:resend(received.missing_wells()))
-    @receive_stream(edit received)
-    retries_left = if received.missing_count() < missing { @retries } else { retries_left - 1 }
-  }
-}
-
-// Takes in lines until the stream ends or falls silent, or there are none left to wait for.
-fn Session.receive_stream(edit self, edit received: Received) {
-  claim identical(received.requested, old received.requested)
-  claim only_adds_what_arrived(old received, received)
-  claim never fails :bad_checksum | :not_ejected(_) | :not_kept(_)
-  claim if fails :stalled | :disconnected { not @is_open() }
-  claim if fails :refused(code) { was_refused_with(code) }
-
-  while received.missing_count() > 0 {
-    invariant only_adds_what_arrived(old received, received)
-
-    line = @channel.listen(line => received.needs(line) or line is :end(_) | :fault(_)) else return
-    if line is :fault(code) {
-      if errors.from_code(code) is :lid_open { fail Error.lid_open }
-
-      // A code that the driver doesn't know may be a damaged one. If the read has really broken
-      // off, this is refused with the true code.
-      @channel.ask(:resend([]))
-      return
-    }
-
-    received.add(line)
-    if line is :end(_) { return }
-  }
-}
-
 // Ends a read or a series, even in a task that's been canceled. If the reader doesn't agree to,
 // hanging up is the only way left.
 fn Session.end_with(edit self, command: protocol.Command) {
@@ -395,50 +286,10 @@ spec fn Session.has_measurements_of(self, other: Session) -> Bool {
   @last_read == other.last_read and @channel.measurement == other.channel.measurement
 }
 
-// Whether a table is for just these wells, and holds only what the reader sent and vouched for.
-spec fn is_sound(table: Results, wells: Selection) -> Bool {
-  table.format == wells.format
-    and table.readings.keys() == wells.wells()
-    and any lines: Map<Well, protocol.Written> { came_in(table, lines) }
-}
-
-// Whether a table's values are those of these lines, which all arrived, as did their checksum.
-spec fn came_in(table: Results, lines: Map<Well, protocol.Written>) -> Bool {
-  (every well, reading in table.readings {
-    lines.get(well) is some(written)
-      and written.reading == reading
-      and has_arrived(:well(well, written))
-  }) and has_arrived(:end(protocol.checksum_of(table.readings.keys(), lines)))
-}
-
-spec fn has_only_what_arrived(received: Received) -> Bool {
-  (every well, written in received.written { has_arrived(:well(well, written)) })
-    and if received.checksum is some(checksum) { has_arrived(:end(checksum)) }
-}
-
-spec fn only_adds_what_arrived(before: Received, after: Received) -> Bool {
-  (every well, written in after.written {
-    before.written.get(well) == written or has_arrived(:well(well, written))
-  })
-    and if after.checksum is some(checksum) {
-      before.checksum == checksum or has_arrived(:end(checksum))
-    }
-}
-
-spec fn has_arrived(line: protocol.Line) -> Bool {
-  any Reader.receive returned :line(text) { protocol.parse_line(text) == line }
-}
-
 // Whether the reader has agreed to eject the plate, or else the driver has hung up.
 spec fn Session.has_let_plate_go(self) -> Bool {
   @tray == :empty
     and (not @is_open()
       or Channel.ask(command: :eject) returned _
       or Channel.ask(command: :abort) returned _)
-}
-
-spec fn was_refused_with(code: Str) -> Bool {
-  any Reader.receive returned :line(text) {
-    protocol.parse_line(text) is some(:refused(_, given)) and given == code
-  }
 }
