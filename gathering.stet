@@ -4,22 +4,17 @@ must only panic explicitly
 
 import ./channel { Channel }
 import ./errors { Error }
-import ./plate { Well }
 import ./platereader { Reader }
-import ./protocol { Line, Written }
+import ./protocol { Line }
 import ./results { Results }
 import ./selection { Selection }
-import ./tries { Received, majority }
+import ./tries { Received, RecentTries, majority }
 
 // Returns the table of a read that the reader has just accepted. It leaves the read to be ended.
 pub fn gather(edit channel: Channel, wells: Selection, retries: Size) -> Results {
   claim if succeeds { is_sound(result, wells) }
-  claim if succeeds {
-    every well: Well { result.readings.has(well) == wells.has(well) }
-  }
-
   claim never fails :not_ejected(_) | :not_kept(_)
-  claim is_kept_in_order(old channel, channel)
+  claim keeps_channel_rules(old channel, channel)
   claim if fails :stalled | :disconnected { not channel.is_open() }
   claim before Channel.ask(_, command) { command is :resend(_) }
   claim if fails :refused(code) { was_refused_with(code) }
@@ -38,46 +33,39 @@ pub fn gather(edit channel: Channel, wells: Selection, retries: Size) -> Results
   // A try that gives a table is the last.
   claim if Received.results returned some(_) { succeeds }
 
-  var earlier = List<Received>()
+  var recent = RecentTries.new()
   for attempt in 0..=retries {
-    invariant earlier.size == min(attempt, 2)
-    invariant every received in earlier { has_only_what_arrived(received) }
+    invariant recent.tries.size == min(attempt, 3)
+    invariant every received in recent.tries { is_try_of(received, wells) }
 
     // A checksum can't say which line was damaged, so they're all asked for again.
     if attempt > 0 { channel.ask(:resend(wells.wells())) }
-    var received = Received.new(wells)
-    receive_stream(edit channel, edit received)
-    fill_gaps(edit channel, edit received, retries)
-    prove has_only_what_arrived(received)
-    if received.results() is some(table) {
-      prove came_in(table, received.written)
-      return table
+    recent.add(receive_try(edit channel, wells, retries))
+    prove every received in recent.tries { is_try_of(received, wells) }
+    prove every source: Received {
+      if recent.has_lines_of(source) { is_try_of(source, wells) }
     }
 
-    // A large read may never have a try with no damage, but it's seldom the same line twice.
-    if earlier is [first, second] {
-      voted = majority(first, second, received)
-      prove has_only_what_arrived(voted)
-      if voted.results() is some(table) {
-        prove came_in(table, voted.written)
-        return table
-      }
-
-      _ = earlier.remove(0)
-    }
-
-    earlier.push(received)
+    if recent.results() is some(table) { return table }
   }
 
   fail Error.bad_checksum
 }
 
+// Returns a line for every well and for the checksum, starting with the stream that's under way.
+fn receive_try(edit channel: Channel, wells: Selection, retries: Size) -> Received {
+  var received = Received.new(wells)
+  receive_stream(edit channel, edit received)
+  fill_gaps(edit channel, edit received, retries)
+  received
+}
+
 // Asks again for the lines that were dropped, for as long as that brings any of them.
 fn fill_gaps(edit channel: Channel, edit received: Received, retries: Size) {
   claim identical(received.requested, old received.requested)
-  claim only_adds_what_arrived(old received, received)
+  claim has_only_what_arrived(received, before: old received)
   claim never fails :bad_checksum | :not_ejected(_) | :not_kept(_)
-  claim is_kept_in_order(old channel, channel)
+  claim keeps_channel_rules(old channel, channel)
   claim if fails :stalled | :disconnected { not channel.is_open() }
   claim if fails :refused(code) { was_refused_with(code) }
   claim if succeeds { received.missing_count() == 0 }
@@ -87,7 +75,7 @@ fn fill_gaps(edit channel: Channel, edit received: Received, retries: Size) {
 
   var retries_left = retries
   while received.missing_count() > 0 {
-    invariant only_adds_what_arrived(old received, received)
+    invariant has_only_what_arrived(received, before: old received)
 
     if retries_left == 0 { fail Error.incomplete(received.missing_wells()) }
     missing = received.missing_count()
@@ -100,14 +88,14 @@ fn fill_gaps(edit channel: Channel, edit received: Received, retries: Size) {
 // Takes in lines until the stream ends or falls silent, or there are none left to wait for.
 fn receive_stream(edit channel: Channel, edit received: Received) {
   claim identical(received.requested, old received.requested)
-  claim only_adds_what_arrived(old received, received)
+  claim has_only_what_arrived(received, before: old received)
   claim never fails :bad_checksum | :not_ejected(_) | :not_kept(_)
-  claim is_kept_in_order(old channel, channel)
+  claim keeps_channel_rules(old channel, channel)
   claim if fails :stalled | :disconnected { not channel.is_open() }
   claim if fails :refused(code) { was_refused_with(code) }
 
   while received.missing_count() > 0 {
-    invariant only_adds_what_arrived(old received, received)
+    invariant has_only_what_arrived(received, before: old received)
 
     line = channel.listen(line => received.needs(line) or line is :end(_) | :fault(_)) else return
     if line is :fault(code) {
@@ -126,31 +114,21 @@ fn receive_stream(edit channel: Channel, edit received: Received) {
 
 // Whether a table is for just these wells, and holds only what the reader sent and vouched for.
 pub spec fn is_sound(table: Results, wells: Selection) -> Bool {
-  table.format == wells.format
-    and table.readings.keys() == wells.wells()
-    and any lines: Map<Well, Written> { came_in(table, lines) }
+  any source: Received { source.gives(table) and is_try_of(source, wells) }
 }
 
-// Whether a table's values are those of these lines, which all arrived, as did their checksum.
-spec fn came_in(table: Results, lines: Map<Well, Written>) -> Bool {
-  (every well, reading in table.readings {
-    lines.get(well) is some(written)
-      and written.reading == reading
-      and has_arrived(:well(well, written))
-  }) and has_arrived(:end(protocol.checksum_of(table.readings.keys(), lines)))
+// Whether this is for these wells, and all of its lines arrived during this call.
+spec fn is_try_of(received: Received, wells: Selection) -> Bool {
+  identical(received.requested, wells) and has_only_what_arrived(received, before: none)
 }
 
-spec fn has_only_what_arrived(received: Received) -> Bool {
-  (every well, written in received.written { has_arrived(:well(well, written)) })
-    and if received.checksum is some(checksum) { has_arrived(:end(checksum)) }
-}
-
-spec fn only_adds_what_arrived(before: Received, after: Received) -> Bool {
-  (every well, written in after.written {
-    before.written.get(well) == written or has_arrived(:well(well, written))
+// Whether each of a try's lines arrived during this call, apart from those that it had before.
+spec fn has_only_what_arrived(received: Received, before: Received?) -> Bool {
+  (every well, written in received.written {
+    before?.written.get(well) == written or has_arrived(:well(well, written))
   })
-    and if after.checksum is some(checksum) {
-      before.checksum == checksum or has_arrived(:end(checksum))
+    and if received.checksum is some(checksum) {
+      before?.checksum == checksum or has_arrived(:end(checksum))
     }
 }
 
@@ -165,7 +143,7 @@ pub spec fn was_refused_with(code: Str) -> Bool {
 }
 
 // Whether the channel's measurement is as it was, and it hasn't closed without hanging up.
-spec fn is_kept_in_order(before: Channel, after: Channel) -> Bool {
+spec fn keeps_channel_rules(before: Channel, after: Channel) -> Bool {
   after.measurement == before.measurement
     and if before.is_open() { after.is_open() or Reader.hang_up called }
 }

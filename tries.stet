@@ -80,21 +80,41 @@ pub fn Received.results(self) -> Results? {
   }
 
   // Its values are the ones that arrived, and the reader's checksum covers them all.
-  spec sum = protocol.checksum_of(@requested.wells(), @written)
-  claim if result is some(table) {
-    table.readings.keys() == @requested.wells()
-      and (every well, reading in table.readings { @written.get(well)?.reading == reading })
-      and @checksum == sum
-  }
+  claim if result is some(table) { @gives(table) }
 
   // A read that's whole and sound is never turned down, however its lines were padded.
-  claim if @has_every_well() and @checksum == sum { result is not none }
+  claim if @has_every_well() and @matches_checksum() { result is not none }
 
   wells = @requested.wells()
   if @checksum != try protocol.checksum(wells, @written) { return none }
   var readings = Map<Well, Reading>()
   for well in wells { readings[well] = (try @written.get(well)).reading }
   Results.new(@requested.format, readings)
+}
+
+// The last three tries of a read, oldest first.
+pub type RecentTries { pub readonly tries: List<Received> = [] }
+
+pub fn RecentTries.new() -> RecentTries { RecentTries {} }
+
+pub fn RecentTries.add(edit self, take latest: Received) {
+  if @tries.size == 3 { _ = @tries.remove(0) }
+  @tries.push(latest)
+}
+
+// Returns the latest try's table or, failing that, the table that all three vote for. A large read
+// may never have a try with no damage, but it's seldom the same line twice.
+pub fn RecentTries.results(self) -> Results? {
+  // The table is made only of lines that the tries brought.
+  claim if result is some(table) {
+    any source: Received { source.gives(table) and @has_lines_of(source) }
+  }
+
+  (try @tries.last()).results() else (try @vote()).results()
+}
+
+fn RecentTries.vote(self) -> Received? {
+  if @tries is [first, second, last] { majority(first, second, last) } else { none }
 }
 
 // Puts together what most of three tries had for each line. Where all three differ, it's the
@@ -139,4 +159,25 @@ spec fn Received.has_every_well(self) -> Bool {
   every well: Well {
     if @requested.has(well) { @written.has(well) }
   }
+}
+
+spec fn Received.matches_checksum(self) -> Bool {
+  @checksum == protocol.checksum_of(@requested.wells(), @written)
+}
+
+// Whether a table has just the requested wells, with these readings, and the checksum matches them.
+pub spec fn Received.gives(self, table: Results) -> Bool {
+  table.format == @requested.format
+    and table.readings.keys() == @requested.wells()
+    and (every well, reading in table.readings { @written.get(well)?.reading == reading })
+    and @matches_checksum()
+}
+
+// Whether this is of the same wells as one of the tries, and each of its lines is in one of them.
+pub spec fn RecentTries.has_lines_of(self, source: Received) -> Bool {
+  (any received in @tries { identical(received.requested, source.requested) })
+    and (every well, written in source.written {
+      any received in @tries { received.written.get(well) == written }
+    })
+    and any received in @tries { received.checksum == source.checksum }
 }
