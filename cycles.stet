@@ -120,18 +120,16 @@ fn Session.read_next(
   wait_until(began + series.interval * cycle)
   started = @start(series.wells, measurement)
   elapsed = Clock.monotonic() - began
-  var failure: Error? = none
-  results = @collect(take started, keep_plate) catch e {
-    if e is not :not_kept(table) | :not_ejected(table) { fail e }
-    failure = e
-    table
+  table = @gather_or_abort(take started)
+  tables.push(SeriesTable { cycle, measurement, elapsed, results: table })
+
+  // This waits for its reply even in a task that's been canceled, and the series then ends as
+  // canceled whatever the reader says.
+  @keep_or_eject(tables[tables.size - 1].results, keep_plate) catch e {
+    fail if tasks.is_canceled() { Error.canceled } else { e }
   }
 
-  tables.push(SeriesTable { cycle, measurement, elapsed, results })
-
-  // `collect` waits out its last reply even in a task that's been canceled.
   if tasks.is_canceled() { fail Error.canceled }
-  if failure is some(error) { fail error }
 }
 
 fn wait_until(due: MonotonicTime) {

@@ -12,6 +12,17 @@ pub data Options {
 
 type Tray = empty | loaded(Format) | reading
 
+// The ways to end a read, each with its command. Only the first leaves a plate in.
+type Ending = keep(Format) | eject | abort
+
+fn Ending.command(self) -> protocol.Command {
+  match self {
+    :keep(_) => :keep
+    :eject => :eject
+    :abort => :abort
+  }
+}
+
 // Dropping a session hangs up, which makes the reader eject any plate.
 pub unique type Session {
   link: LinkId,
@@ -213,20 +224,8 @@ pub fn Session.collect(edit self, take started: Read, keep_plate: Bool = false) 
   claim if fails :not_ejected(_) { not keep_plate }
   claim if fails :stalled | :disconnected | :not_ejected(_) | :not_kept(_) { not @is_open() }
 
-  Read { wells, .. } = take started
-  table = gather(edit @channel, wells, @retries) catch e {
-    // If the abort fails too, that closes the session. It's `e` that says what went wrong.
-    @end_with(:abort) catch _ {}
-    fail e
-  }
-
-  if keep_plate {
-    @end_with(:keep) catch _ { fail Error.not_kept(table) }
-    @tray = :loaded(wells.format)
-  } else {
-    @end_with(:eject) catch _ { fail Error.not_ejected(table) }
-  }
-
+  table = @gather_or_abort(take started)
+  @keep_or_eject(table, keep_plate)
   table
 }
 
@@ -259,19 +258,41 @@ fn Session.idle_plate(self) -> Format? {
   }
 }
 
-// Ends a read or a series, even in a task that's been canceled. If the reader doesn't agree to,
-// hanging up is the only way left.
-fn Session.end_with(edit self, command: protocol.Command) {
-  proved require command is :keep | :eject | :abort
-  claim @tray == :empty
-  claim succeeds == @is_open()
-  claim succeeds == Channel.ask(command: command) returned _
+// Returns a read's table, and leaves the read to be ended. If there's no table, it aborts the read.
+fn Session.gather_or_abort(edit self, take started: Read) -> Results {
+  proved require @owns(started)
 
-  @tray = :empty
-  as_cleanup(() => @channel.ask(command)) catch e {
-    @channel.close()
+  Read { wells, .. } = take started
+  gather(edit @channel, wells, @retries) catch e {
+    // If the abort fails too, that closes the session. It's `e` that says what went wrong.
+    @end_with(:abort) catch _ {}
     fail e
   }
+}
+
+// Ends a read that gave this table. A failure holds the table, so that the script still gets it.
+fn Session.keep_or_eject(edit self, table: Results, keep_plate: Bool) {
+  if keep_plate {
+    @end_with(:keep(table.format)) catch _ { fail Error.not_kept(table) }
+  } else {
+    @end_with(:eject) catch _ { fail Error.not_ejected(table) }
+  }
+}
+
+// Ends a read or a series, even in a task that's been canceled. If the reader doesn't agree to,
+// hanging up is the only way left, and that ejects the plate.
+fn Session.end_with(edit self, ending: Ending) {
+  claim @tray == if succeeds and ending is :keep(format) { :loaded(format) } else { :empty }
+  claim succeeds == @is_open()
+  claim succeeds == Channel.ask(command: ending.command()) returned _
+
+  as_cleanup(() => @channel.ask(ending.command())) catch e {
+    @channel.close()
+    @tray = :empty
+    fail e
+  }
+
+  @tray = if ending is :keep(format) { :loaded(format) } else { :empty }
 }
 
 // Whether a command that needs the tray to be like this may be sent.
