@@ -261,6 +261,11 @@ fn Session.idle_plate(self) -> Format? {
 // Returns a read's table, and leaves the read to be ended. If there's no table, it aborts the read.
 fn Session.gather_or_abort(edit self, take started: Read) -> Results {
   proved require @owns(started)
+  claim if succeeds { is_sound(result, (old started).wells) } else { @has_let_plate_go() }
+  claim gather.calls.size == 1
+  claim if last gather returned gathered { succeeds and identical(result, gathered) } else { fails }
+  claim before Channel.ask(_, command) { command is :resend(_) | :abort }
+  claim never fails :not_ejected(_) | :not_kept(_)
 
   Read { wells, .. } = take started
   gather(edit @channel, wells, @retries) catch e {
@@ -272,6 +277,21 @@ fn Session.gather_or_abort(edit self, take started: Read) -> Results {
 
 // Ends a read that gave this table. A failure holds the table, so that the script still gets it.
 fn Session.keep_or_eject(edit self, table: Results, keep_plate: Bool) {
+  claim if succeeds and keep_plate {
+    @is_ready(:loaded(table.format)) and Channel.ask(command: :keep) returned _
+  } else {
+    @has_let_plate_go()
+  }
+
+  claim before Channel.ask(_, command) {
+    command == if keep_plate { :keep } else { :eject }
+  }
+
+  claim if fails error {
+    not @is_open()
+      and identical(error, if keep_plate { :not_kept(table) } else { :not_ejected(table) })
+  }
+
   if keep_plate {
     @end_with(:keep(table.format)) catch _ { fail Error.not_kept(table) }
   } else {
