@@ -3,6 +3,7 @@
 # test can't expect its own failure, so this can't go in tests/fake.tests.
 . test/helpers.sh
 new_project
+stet needs --fix
 
 cat > src/main.tests <<'END'
 import lab/platereader { fake_instrument }

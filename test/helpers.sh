@@ -42,15 +42,12 @@ sample() {
   ' "$package/README.md" | sed "s/5025/$port/"
 }
 
-# Goes to a new project that holds README.md's first script, with just the grants that README.md
-# names. The script has its reader's address built in, so this chooses $port.
+# Follows README.md's steps to a new project that holds its first script, and stays in that folder.
+# The script has its reader's address built in, so this chooses $port.
 new_project() {
   port=$(python3 -c 'import socket; print(socket.create_server(("127.0.0.1", 0)).getsockname()[1])')
+  DRIVER=$package
   cd "$work"
-  mkdir src
+  eval "$(sample sh 1)"
   sample stet 1 > src/main.stet
-  cp "$package/package.stet" .
-  printf '\nlimits src/main.stet\n  may connect to 127.0.0.1:%s\n' "$port" >> package.stet
-  stet add "$package" lab/platereader || [ $? = 3 ]  # That means that it still needs its grants.
-  echo '  may use network, tasks' >> package.stet
 }

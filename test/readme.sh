@@ -3,15 +3,15 @@
 # first is run with and without a tray that sticks, and the kinetic one is stopped by signals.
 . test/helpers.sh
 new_project
-stet build -o script
+eval "$(sample sh 2)"
 
 start_reader
-./script > table
+tmp/main > table
 wait "$reader"
-[ "$(wc -l < table)" = 7 ]
+sample text 1 | diff - table
 
 start_reader --jammed
-if ./script > printed 2> error; then exit 1; fi
+if tmp/main > printed 2> error; then exit 1; fi
 wait "$reader"
 diff table printed
 grep -q 'the read finished, but the plate may still be in the reader' error
@@ -23,11 +23,11 @@ sample stet 3 > src/main.stet
 sample stet 4 > src/main.tests
 sed 's/may use network, tasks$/&, Clock/' package.stet > granted
 mv granted package.stet
-stet build -o script
+stet build
 stet test
 
 for signal in INT TERM; do
   start_reader
-  interrupt_series "$signal" ./script
+  interrupt_series "$signal" tmp/main
   [ "$(cut -d ' ' -f 2 "$work/printed")" = 0.0101 ]
 done

@@ -2,6 +2,7 @@
 # Checks that the compiler refuses two mistakes in a user's script.
 . test/helpers.sh
 new_project
+stet needs --fix
 
 expect_refusal() {
   if stet build -o script > refusal 2>&1; then exit 1; fi
