@@ -114,6 +114,30 @@ fn Session.read_next(
   spec number = (old tables).size
   claim identical(results_of(tables), results_of(old tables) + gathered_tables())
   claim tables.size == number or is_table_of(series, number, tables[number])
+  claim number <= tables.size <= number + 1 and identical(tables[..number], old tables)
+  claim if succeeds {
+    tables.size == number + 1
+      and gather.calls.size == 1
+      and @would_repeat(tables[number].measurement)
+      and if keep_plate { @is_ready(:loaded(series.wells.format)) } else { @has_let_plate_go() }
+  }
+
+  // It only reads a plate that's ready, and then tries to unless it's canceled first.
+  spec was_ready = (old self).is_ready(:loaded(series.wells.format))
+  claim if was_ready {
+    Channel.ask called or fails :canceled
+  } else {
+    fails and Channel.ask never called and gather never called
+  }
+
+  // A failure before the read leaves the tray as it was. After one, the plate is out or was kept.
+  claim if gather never called {
+    tables.size == number
+      and @tray == old @tray
+      and if fails :lid_open | :refused(_) { was_ready and @is_open() }
+  } else {
+    @has_let_plate_go() or (tables.size > number and @tray is :loaded(_))
+  }
 
   cycle = series.cycle_of(tables.size)
   measurement = series.measurement_of(tables.size)
