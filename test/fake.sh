@@ -3,10 +3,10 @@
 # test can't expect its own failure, so this can't go in tests/fake.tests.
 . test/helpers.sh
 new_project
-stet needs --fix
+echo 'fn main() {}' > src/main.stet
 
 cat > src/main.tests <<'END'
-import lab/platereader { fake_instrument }
+import lab/platereader { Reader, fake_instrument }
 
 test "a command is sent too early" with platereader {
   :connected(link) = take Reader.dial(fake_instrument()) else panic("the fake accepts any dial")
