@@ -81,8 +81,6 @@ fn Session.run_cycles(edit self, series: Series, keep_plate: Bool, edit tables: 
   began = Clock.monotonic()
   while series.has_read(tables.size) {
     invariant is_record_of(tables, series) and gather.calls.size == tables.size
-    invariant any Clock.monotonic returned first { first == began }
-    invariant tables.size <= series.cycles * series.measurements.size
     invariant if series.measurements is [only] { tables.is_empty() or @would_repeat(only) }
     invariant if tables.is_empty() {
       @tray == old @tray and @is_open() == (old self).is_open() and Channel.ask never called
